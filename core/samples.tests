@@ -1,0 +1,30 @@
+// A world that's small enough for a test to try every input: three fields, each from 0 to 3.
+import ./patterns { Bounds, Condition, Pattern }
+import ./spans { Span }
+
+pub type SmallField = Int where 0 <= it <= 2
+pub type SmallValue = Int where 0 <= it <= 3
+
+// Each pair is a field and the values that it may have.
+pub type SmallPattern = List<(SmallField, List<SmallValue>)> where it.size <= 3
+
+pub fn small_bounds() -> Bounds { Bounds { sides: List.filled(3, spans.between(0, 3)) } }
+
+// These are in order, with the least first.
+pub fn small_inputs() -> List<List<Int>> {
+  List.filled_by(64, n => List.filled_by(3, field => n / 4.pow(2 - field) % 4))
+}
+
+pub fn pattern_of(pairs: [(SmallField, List<SmallValue>)]) -> Pattern {
+  Pattern(pairs.map(((field, values)) => {
+    Condition { field, values: spans.union_of(values.map(n => Span { low: n, high: n })) }
+  }))
+}
+
+pub fn plainly_matches(pattern: SmallPattern, input: [Int]) -> Bool {
+  pattern.all(((field, values)) => values.any(value => value == input[field]))
+}
+
+pub fn between(field: Size, low: Int, high: Int) -> Condition {
+  Condition { field, values: spans.between(low, high) }
+}
