@@ -53,3 +53,9 @@ pub fn Bounds.misses(self, pattern: Pattern) -> Bool {
 pub fn Bounds.implies(self, condition: Condition) -> Bool {
   @sides[condition.field].is_within(condition.values)
 }
+
+// If the bounds imply all but one of the pattern's conditions, returns that one's position.
+pub fn Bounds.only_doubt(self, pattern: Pattern) -> Int? {
+  first = try pattern.conditions.find_where(condition => not @implies(condition))
+  if pattern.conditions[first + 1..].all(condition => @implies(condition)) { first } else { none }
+}
