@@ -1,5 +1,6 @@
 // A world that's small enough for a test to try every input: three fields, each from 0 to 3.
 import ./patterns { Bounds, Condition, Pattern }
+import ./rewrites { Rewrites }
 import ./spans { Span }
 
 pub type SmallField = Int where 0 <= it <= 2
@@ -27,4 +28,10 @@ pub fn plainly_matches(pattern: SmallPattern, input: [Int]) -> Bool {
 
 pub fn between(field: Size, low: Int, high: Int) -> Condition {
   Condition { field, values: spans.between(low, high) }
+}
+
+pub type SmallRewrites = List<SmallValue?> where it.size <= 3
+
+pub fn rewrites_of(constants: SmallRewrites) -> Rewrites {
+  Rewrites(constants.map(constant => constant.map(n => Int(n))))
 }
