@@ -1,6 +1,7 @@
 // A world that's small enough for a test to try every input: three fields, each from 0 to 3.
 import ./patterns { Bounds, Condition, Pattern }
 import ./rewrites { Rewrites }
+import ./routes { Action, Hop, Rule }
 import ./spans { Span }
 
 pub type SmallField = Int where 0 <= it <= 2
@@ -35,3 +36,9 @@ pub type SmallRewrites = List<SmallValue?> where it.size <= 3
 pub fn rewrites_of(constants: SmallRewrites) -> Rewrites {
   Rewrites(constants.map(constant => constant.map(n => Int(n))))
 }
+
+pub fn rule(take when: List<Condition>, take constants: List<Int?>, then: Action) -> Rule {
+  Rule { when: Pattern(when), rewrites: Rewrites(constants), then }
+}
+
+pub fn hop(table: Size, row: Size?) -> Hop { Hop { table, row } }
