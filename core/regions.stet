@@ -13,6 +13,9 @@ pub type Region {
   pub readonly example: List<Int>,
 }
 
+// The inputs of a region that first match the pattern at this position, or that match none.
+pub data Part { inputs: Region, position: Size? }
+
 // Returns none if there would be nothing in the region, as do `within` and `without`.
 pub fn Region.of(take bounds: Bounds, exceptions: [Pattern]) -> Region? {
   kept = simplify(edit bounds, exceptions)
@@ -37,6 +40,20 @@ pub fn Region.within(self, pattern: Pattern) -> Region? {
   }
 
   Region { bounds, exceptions, example }
+}
+
+// Divides the region by the first pattern that each input matches. A none matches nothing.
+pub fn Region.split(take self, patterns: [Pattern?]) -> List<Part> {
+  var parts = List<Part>(), rest = self
+  for position, candidate in patterns {
+    pattern = candidate else continue
+    inputs = rest.within(pattern) else continue
+    parts.push(Part { inputs, position })
+    rest = rest.without(pattern) else return parts
+  }
+
+  parts.push(Part { inputs: rest, position: none })
+  parts
 }
 
 // The part of the region that doesn't match the pattern.
