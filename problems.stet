@@ -1,0 +1,29 @@
+// What a caller can get wrong.
+
+part of tabletrace
+
+// Where a case is about a field, it holds that field's name first.
+pub type Problem =
+  | duplicate_field(Text)
+  | duplicate_choice(Text, Text)
+  | no_values(Text)
+  | backward_range(Text, Range)
+  | unknown_field(Text)
+  | missing_field(Text)
+  | wrong_kind(Text)
+  | unknown_value(Text, Value)
+
+Problem is Shown {
+  fn text(self) -> Text {
+    match self {
+      :duplicate_field(field) => "there are two fields named {field}"
+      :duplicate_choice(field, name) => "the field {field} lists {name} twice"
+      :no_values(field) => "the field {field} has no values"
+      :backward_range(field, range) => "the range {range.low}..={range.high} of {field} is backward"
+      :unknown_field(field) => "there's no field named {field}"
+      :missing_field(field) => "the input has no value for {field}"
+      :wrong_kind(field) => "the field {field} doesn't have that kind of value"
+      :unknown_value(field, value) => "the field {field} can't be {value}"
+    }
+  }
+}
