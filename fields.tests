@@ -1,10 +1,4 @@
-fn parcel_fields() -> List<Field> {
-  [Field.number("grams", 1, 100), Field.choice("zone", ["home", "eu", "world"])]
-}
-
-fn parcel(grams: Int, zone: Str) -> Input {
-  Map.of_pairs([("grams", Value.number(grams)), ("zone", Value.name(zone))])
-}
+import ./parcels { parcel, parcel_fields }
 
 test "an input's names become numbers, and come back" {
   schema = Schema(parcel_fields())

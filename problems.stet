@@ -12,6 +12,11 @@ pub type Problem =
   | missing_field(Text)
   | wrong_kind(Text)
   | unknown_value(Text, Value)
+  | set_twice(Text)
+  | duplicate_table(Text)
+  | unknown_table(Text)
+  | unknown_ending(Text)
+  | in_row(Text, Size, Problem)  // This has a table's name and the position of its row.
 
 Problem is Shown {
   fn text(self) -> Text {
@@ -24,6 +29,11 @@ Problem is Shown {
       :missing_field(field) => "the input has no value for {field}"
       :wrong_kind(field) => "the field {field} doesn't have that kind of value"
       :unknown_value(field, value) => "the field {field} can't be {value}"
+      :set_twice(field) => "the field {field} is set to two different values"
+      :duplicate_table(table) => "there are two tables named {table}"
+      :unknown_table(table) => "there's no table named {table}"
+      :unknown_ending(ending) => "no row finishes with {ending}"
+      :in_row(table, row, problem) => "in {Hop { table, row }}, {problem}"
     }
   }
 }

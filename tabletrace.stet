@@ -6,7 +6,9 @@
 
 pub module
 
-part fields, problems
+part fields, networks, problems
 
 import ./core/patterns { Bounds, Condition, Pattern }
+import ./core/rewrites { Rewrites }
+import ./core/routes { Rule, Rulebook }
 import ./core/spans { Span, Spans }
