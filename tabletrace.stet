@@ -6,9 +6,11 @@
 
 pub module
 
-part fields, networks, problems
+part fields, networks, problems, reports
 
+import ./core/flows
 import ./core/patterns { Bounds, Condition, Pattern }
+import ./core/regions
 import ./core/rewrites { Rewrites }
 import ./core/routes { Rule, Rulebook }
 import ./core/spans { Span, Spans }

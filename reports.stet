@@ -1,0 +1,56 @@
+// Tracing a set of inputs, and what comes of it.
+
+part of tabletrace
+
+// A set of inputs, as they were before any table rewrote them. It's never empty.
+pub type Region { schema: Frozen<Schema>, members: regions.Region }
+
+// Inputs that all take the same path to the same outcome. `rewrites` has the last value that was
+// written to each field, and the other fields end as they began.
+pub data Flow { inputs: Region, path: List<Hop>, outcome: Outcome, rewrites: Map<Text, Value> }
+
+// Each input of the starting set is in exactly one of the flows.
+pub type Report { pub readonly flows: List<Flow>, endings: Names }
+
+// Follows a set of inputs from the table named `start`. The set has every input that passes all the
+// tests in `within`, apart from those that pass all the tests of one of the exceptions.
+pub fn Network.trace(self, start: Str, within: [Test] = [], exceptions: [List<Test>] = []) -> Report
+    fails Problem {
+  first = table_position(@tables, start)
+  var bounds = @schema.everything()
+  bounds.narrow(@schema.pattern(within))
+  inputs = regions.Region.of(bounds, exceptions.map(tests => @schema.pattern(tests)))
+  found = if inputs is some(region) { flows.trace(@book, first, region) } else { [] }
+  Report { flows: found.map(flow => @named_flow(flow)), endings: @endings }
+}
+
+// The name of every ending that a row has, whether or not any input reaches it.
+pub fn Report.endings(self) -> [Text] { @endings.list }
+
+// Fails if no row has this ending, so that a misspelled one doesn't look unreachable.
+pub fn Report.reaching(self, ending: Str) -> List<Flow> fails Problem {
+  _ = ending_position(@endings, ending)
+  @flows.filter(flow => flow.outcome is :finished(name) and name == ending)
+}
+
+pub fn Report.loops(self) -> List<Flow> { @flows.filter(flow => flow.outcome is :looped(_)) }
+pub fn Report.unmatched(self) -> List<Flow> { @flows.filter(flow => flow.outcome is :unmatched) }
+
+pub fn Region.has(self, input: Input) -> Bool fails Problem { @members.has(@schema.encode(input)) }
+
+// The region's least input, comparing fields and choices in the order that they were declared.
+pub fn Region.example(self) -> Input { @schema.decode(@members.example) }
+
+fn Network.named_flow(self, flow: flows.Flow) -> Flow {
+  var rewrites = Map<Text, Value>()
+  for field, column in @schema.columns {
+    if flow.rewrites.get(field) is some(code) { rewrites[column.field] = column.decode(code) }
+  }
+
+  Flow {
+    inputs: Region { schema: @schema, members: flow.inputs },
+    path: @named_path(flow.route.path),
+    outcome: @named_outcome(flow.route.outcome),
+    rewrites,
+  }
+}
