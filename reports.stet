@@ -10,7 +10,12 @@ pub type Region { schema: Frozen<Schema>, members: regions.Region }
 pub data Flow { inputs: Region, path: List<Hop>, outcome: Outcome, rewrites: Map<Text, Value> }
 
 // Each input of the starting set is in exactly one of the flows.
-pub type Report { pub readonly flows: List<Flow>, endings: Names }
+pub type Report {
+  pub readonly flows: List<Flow>,
+  schema: Frozen<Schema>,
+  tables: Names,
+  endings: Names,
+}
 
 // Follows a set of inputs from the table named `start`. The set has every input that passes all the
 // tests in `within`, apart from those that pass all the tests of one of the exceptions.
@@ -21,7 +26,12 @@ pub fn Network.trace(self, start: Str, within: [Test] = [], exceptions: [List<Te
   bounds.narrow(@schema.pattern(within))
   inputs = regions.Region.of(bounds, exceptions.map(tests => @schema.pattern(tests)))
   found = if inputs is some(region) { flows.trace(@book, first, region) } else { [] }
-  Report { flows: found.map(flow => @named_flow(flow)), endings: @endings }
+  Report {
+    flows: found.map(flow => @named_flow(flow)),
+    schema: @schema,
+    tables: @tables,
+    endings: @endings,
+  }
 }
 
 // The name of every ending that a row has, whether or not any input reaches it.
@@ -35,6 +45,28 @@ pub fn Report.reaching(self, ending: Str) -> List<Flow> fails Problem {
 
 pub fn Report.loops(self) -> List<Flow> { @flows.filter(flow => flow.outcome is :looped(_)) }
 pub fn Report.unmatched(self) -> List<Flow> { @flows.filter(flow => flow.outcome is :unmatched) }
+
+// The inputs that are required to visit the table, and never enter it. The requirement is on those
+// whose original values pass all the tests in `within`, unless they finish with an excused ending.
+// Looping or matching nothing is no excuse.
+pub fn Report.bypassing(self, table: Str, within: [Test] = [], excused: [Text] = []) -> List<Flow>
+    fails Problem {
+  _ = table_position(@tables, table)
+  for ending in excused { _ = ending_position(@endings, ending) }
+  bypasses(@flows, table, @schema.pattern(within), excused)
+}
+
+fn bypasses(traced: [Flow], table: Str, required: Pattern, excused: [Text]) -> List<Flow> {
+  var found = List<Flow>()
+  for flow in traced {
+    if flow.path.any(hop => hop.table == table) { continue }
+    if flow.outcome is :finished(ending) and excused.has(ending) { continue }
+    members = flow.inputs.members.within(required) else continue
+    found.push(Flow { ..flow, inputs: Region { schema: flow.inputs.schema, members } })
+  }
+
+  found
+}
 
 pub fn Region.has(self, input: Input) -> Bool fails Problem { @members.has(@schema.encode(input)) }
 

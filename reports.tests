@@ -1,4 +1,4 @@
-import ./parcels { depot, parcel }
+import ./parcels { depot, parcel, parcel_fields }
 
 fn examples(found: [Flow]) -> List<Input> { found.map(flow => flow.inputs.example()) }
 
@@ -35,10 +35,40 @@ test "with no fields, there's still one input" {
   expect network.trace("again").flows.map(flow => flow.outcome) == [:looped(0)]
 }
 
+test "a bypass is reported however it ends, unless that ending is excused" {
+  report = depot().trace("intake")
+  expect examples(report.bypassing("repack")) == [parcel(1, "home"), parcel(1, "world")]
+  expect examples(report.bypassing("repack", excused: ["van"])) == [parcel(1, "world")]
+  expect report.bypassing("intake").is_empty()
+}
+
+test "a bypass only has the inputs that were required to visit" {
+  found = depot().trace("intake").bypassing("repack", within: [at_least("grams", 40)])
+  expect examples(found) == [parcel(40, "home"), parcel(40, "world")]
+  expect not found[0].inputs.has(parcel(39, "home"))
+}
+
+test "a requirement is about the original values" {
+  // Every parcel weighs 50 grams once it has been repacked.
+  network = Network(parcel_fields(), [
+    Table { name: "repack", rows: [Row { set: [("grams", :number(50))], then: :finish("van") }] },
+    Table { name: "scales", rows: [] },
+  ])
+
+  found = network.trace("repack").bypassing("scales", within: [at_least("grams", 51)])
+  expect examples(found) == [parcel(51, "home")]
+}
+
+test "entering a table counts as a visit, even if no row matches there" {
+  expect depot().trace("repack").bypassing("intake").is_empty()
+}
+
 test "a misspelled name is refused, and doesn't give an empty answer" {
   expect depot().trace("Intake") fails :unknown_table("Intake")
   expect depot().trace("intake", within: [at_most("gram", 1)]) fails :unknown_field("gram")
   report = depot().trace("intake")
   expect report.reaching("Van") fails :unknown_ending("Van")
+  expect report.bypassing("Repack") fails :unknown_table("Repack")
+  expect report.bypassing("repack", excused: ["Van"]) fails :unknown_ending("Van")
   expect report.flows[0].inputs.has(parcel(1, "EU")) fails :unknown_value("zone", _)
 }
