@@ -6,7 +6,7 @@
 
 pub module
 
-part fields, networks, problems, reports
+part descriptions, fields, networks, problems, reports
 
 import ./core/flows
 import ./core/patterns { Bounds, Condition, Pattern }

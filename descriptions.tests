@@ -1,0 +1,36 @@
+import ./parcels { depot, parcel_fields }
+
+fn only_region(within: [Test], exceptions: [List<Test>]) -> Region {
+  network = Network(parcel_fields(), [Table { name: "empty", rows: [] }])
+  network.trace("empty", within, exceptions).flows[0].inputs
+}
+
+test "a flow reads as its inputs, its path and its outcome" {
+  expect depot().trace("intake", within: [at_most("grams", 50)]).flows.map(flow => "{flow}") == [
+    "grams is 1..=50 and zone is home: intake[1] -> van",
+    "grams is 50 and zone is eu: intake[2] -> repack[0] -> back to intake[2]",
+    "grams is 1..=49 and zone is eu: intake[2] -> repack[0] -> intake[2] -> repack[0] -> back to intake[2]",
+    "grams is 1..=50 and zone is world: intake, where no row matches",
+  ]
+}
+
+test "a region is described by the shorter list" {
+  (test, text) = each(
+    (at_least("grams", 0), "any input"),
+    (among("grams", [3, 4, 9]), "grams is in \{3..=4, 9}"),
+    (among("grams", [3, 9]).negated(), "grams is not in \{3, 9}"),
+    (one_of("zone", ["world", "home"]), "zone is not eu"),
+  )
+
+  expect "{only_region([test], [])}" == text
+}
+
+test "exceptions are given as tests, and as text" {
+  light_home: List<Test> = [between("grams", 1, 9), one_of("zone", ["home"])]
+  heavy_eu: List<Test> = [between("grams", 70, 80), one_of("zone", ["eu"])]
+  region = only_region([at_most("grams", 90)], [light_home, heavy_eu])
+  expect region.within() == [between("grams", 1, 90)]
+  expect region.exceptions() == [light_home, heavy_eu]
+  expect "{region}"
+    == "grams is 1..=90, except (grams is 1..=9 and zone is home) or (grams is 70..=80 and zone is eu)"
+}
