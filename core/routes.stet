@@ -25,11 +25,11 @@ pub fn Rulebook.run(self, start: Size, input: [Int]) -> (Route, List<Int>) {
   var path = List<Hop>(), table = start, fields = copy input
   var seen = Map<(Size, List<Int>), Size>()
   loop {
-    if seen.get((table, fields)) is some(earlier) {
-      return (Route { path, outcome: :looped(earlier) }, fields)
+    first_seen = seen.get_or_insert((table, copy fields), path.size)
+    if first_seen < path.size {
+      return (Route { path, outcome: :looped(first_seen) }, fields)
     }
 
-    seen[(table, fields)] = path.size
     row = @tables[table].find_where(rule => rule.when.matches(fields))
     path.push(Hop { table, row })
     rule = @tables[table][row else return (Route { path, outcome: :unmatched }, fields)]
