@@ -1,0 +1,110 @@
+// Times traces of large networks of several shapes, and checks every flow's example by running it.
+import random { Rng }
+import tabletrace { Action, Field, Network, Row, Table, Test, among, between }
+
+data Mismatch { shape: Text, flow: Text }
+
+fn numbered_fields(count: Size, high: Int) -> List<Field> {
+  List.filled_by(count, i => Field.number("f{i}", 0, high))
+}
+
+// Each table forwards to the next, and the last one finishes.
+fn onward(table: Int, table_count: Int) -> Action {
+  if table + 1 < table_count { :forward("t{table + 1}") } else { :finish("done") }
+}
+
+fn some_prefix(edit rng: Rng, field: Str, fewest_bits: Int, most_bits: Int) -> Test {
+  size = 1 << (32 - rng.between(fewest_bits, most_bits))
+  low = rng.below((1 << 32) / size) * size
+  between(field, low, low + size - 1)
+}
+
+// One table of address prefixes.
+fn router(row_count: Size) -> Network {
+  var rng = random.new(1)
+  rows = List.filled_by(row_count, i => {
+    Row { when: [some_prefix(edit rng, "f0", 16, 28)], then: :finish("port {i % 48}") }
+  })
+
+  Network(numbered_fields(1, (1 << 32) - 1), [Table { name: "t0", rows }])
+}
+
+// Tables that test a source, a destination and a port. Half of the rows drop what they match.
+fn firewalls(table_count: Size, row_count: Size) -> Network {
+  var rng = random.new(2)
+  tables = List.filled_by(table_count, table => {
+    rows = List.filled_by(row_count, i => {
+      var when = List<Test>()
+      if rng.chance(0.9) { when.push(some_prefix(edit rng, "f0", 6, 20)) }
+      if when.is_empty() or rng.chance(0.9) { when.push(some_prefix(edit rng, "f1", 6, 20)) }
+      if rng.chance(0.8) { when.push(among("f2", [rng.below(40), rng.below(40)])) }
+      Row { when, then: if i % 2 == 0 { :finish("dropped") } else { onward(table, table_count) } }
+    })
+
+    Table { name: "t{table}", rows: rows + [Row { then: onward(table, table_count) }] }
+  })
+
+  Network(numbered_fields(3, (1 << 32) - 1), tables)
+}
+
+// Rows that test any three of twelve small fields, set another, and may forward to any table.
+fn teams(table_count: Size, row_count: Size) -> Network {
+  var rng = random.new(3)
+  fields = numbered_fields(12, 7)
+  tables = List.filled_by(table_count, table => {
+    rows = List.filled_by(row_count, _ => Row {
+      when: rng.sample(fields, 3).map(field => among(field.name, [rng.below(8), rng.below(8)])),
+      set: [("f{rng.below(12)}", :number(rng.below(8)))],
+      then: if rng.chance(0.2) { :forward("t{rng.below(table_count)}") } else { :finish("done") },
+    })
+
+    Table { name: "t{table}", rows }
+  })
+
+  Network(fields, tables)
+}
+
+fn chain(table_count: Size) -> Network {
+  Network(
+    numbered_fields(1, 9),
+    List.filled_by(table_count, table => {
+      Table { name: "t{table}", rows: [Row { then: onward(table, table_count) }] }
+    }),
+  )
+}
+
+// One table that counts up in binary, and loops only after it has been through every value.
+fn counter(bits: Size) -> Network {
+  rows = List.filled_by(bits + 1, bit => {
+    var row = Row { set: List.filled_by(bit, i => ("f{i}", :number(0))), then: :forward("t0") }
+    if bit < bits {
+      row.when.push(among("f{bit}", [0]))
+      row.set.push(("f{bit}", :number(1)))
+    }
+
+    row
+  })
+
+  Network(numbered_fields(bits, 1), [Table { name: "t0", rows }])
+}
+
+fn measure(shape: Str, network: Network, within: [Test] = []) {
+  start = Clock.monotonic()
+  report = network.trace("t0", within)
+  Console.print("{shape}: {report.flows.size} flows in {(Clock.monotonic() - start).ms()} ms")
+  for flow in report.flows {
+    journey = network.run("t0", flow.inputs.example())
+    if journey.path != flow.path or journey.outcome != flow.outcome {
+      fail Mismatch { shape, flow: "{flow}" }
+    }
+  }
+}
+
+fn main() {
+  measure("a router of 10,000 prefixes", router(10_000))
+  measure("a firewall of 5,000 rows", firewalls(1, 5000))
+  measure("3 firewalls of 2,000 rows", firewalls(3, 2000))
+  measure("5 tables of 200 rows on 12 fields", teams(5, 200))
+  measure("a chain of 5,000 tables", chain(5000))
+  measure("a loop of 4,096 hops", counter(12), List.filled_by(12, i => among("f{i}", [0])))
+}
