@@ -36,7 +36,7 @@ pub fn Region.within(self, pattern: Pattern) -> Region? {
   example = if pattern.matches(@example) {
     @example
   } else {
-    try search.least_input(bounds, exceptions)
+    try search.least_input(bounds, exceptions, hint: @example)
   }
 
   Region { bounds, exceptions, example }
@@ -66,7 +66,7 @@ pub fn Region.without(take self, pattern: Pattern) -> Region? {
   example = if not pattern.matches(@example) {
     take @example
   } else {
-    try search.least_input(bounds, exceptions)
+    try search.least_input(bounds, exceptions, hint: @example)
   }
 
   Region { bounds, exceptions, example }

@@ -11,14 +11,17 @@ import ./spans { Spans }
 // However those fields are chosen from their sets, the rest can't be filled in.
 type Answer = found(List<Int>) | dead_end(List<Spans>)
 
-// Returns the least such input, comparing the first field first.
-pub fn least_input(bounds: Bounds, excluded: [Pattern]) -> List<Int>? {
-  :found(input) = complete([], bounds, excluded) else return none
+// Returns the least such input, comparing the first field first. If the caller knows that none is
+// less than some input, passing that as the hint saves going over the same dead ends again. A wrong
+// hint only changes which input is found.
+pub fn least_input(bounds: Bounds, excluded: [Pattern], hint: [Int] = []) -> List<Int>? {
+  :found(input) = complete([], bounds, excluded, hint) else return none
   input
 }
 
-// The threats are the excluded patterns that the chosen values haven't yet escaped.
-fn complete(chosen: [Int], bounds: Bounds, threats: [Pattern]) -> Answer {
+// The threats are the excluded patterns that the chosen values haven't yet escaped. The hint is
+// empty once a choice has departed from it.
+fn complete(chosen: [Int], bounds: Bounds, threats: [Pattern], hint: [Int]) -> Answer {
   field = chosen.size
   if threats.first_where(threat => threat.matches(chosen)) is some(threat) {
     return :dead_end(sides_of(threat, field))
@@ -26,10 +29,11 @@ fn complete(chosen: [Int], bounds: Bounds, threats: [Pattern]) -> Answer {
 
   if field == bounds.sides.size { return :found(chosen) }
 
+  floor = hint.get(field) else Int.min_value()
   var untried = bounds.sides[field], reason = List.filled(field, spans.everything())
-  while untried.least() is some(value) {
+  while (untried.least_from(floor) else untried.least()) is some(value) {
     remaining = threats.filter(threat => admits(threat, field, value))
-    match complete(chosen + [value], bounds, remaining) {
+    match complete(chosen + [value], bounds, remaining, if value == floor { hint } else { [] }) {
       :found(input) => return :found(input)
       :dead_end(sides) => {
         // If this field's value made no difference, an earlier field is to blame.

@@ -1,4 +1,6 @@
-import ./samples { SmallPattern, between, pattern_of, plainly_matches, small_bounds, small_inputs }
+import ./samples {
+  SmallPattern, SmallValue, between, pattern_of, plainly_matches, small_bounds, small_inputs,
+}
 
 test "it finds what trying every input finds" (within: SmallPattern, excluded: List<SmallPattern>) {
   var bounds = small_bounds()
@@ -8,6 +10,13 @@ test "it finds what trying every input finds" (within: SmallPattern, excluded: L
   })
 
   expect least_input(bounds, excluded.map(other => pattern_of(other))) == expected
+}
+
+test "no hint hides an input" (excluded: List<SmallPattern>, hint: List<SmallValue>) {
+  allowed = small_inputs().filter(input => not excluded.any(other => plainly_matches(other, input)))
+  found =
+    least_input(small_bounds(), excluded.map(other => pattern_of(other)), hint.map(n => Int(n)))
+  expect if found is some(input) { allowed.has(input) } else { allowed.is_empty() }
 }
 
 test "it finds one input among 2^128 without counting" {

@@ -28,6 +28,12 @@ pub fn Spans.has(self, value: Int) -> Bool {
 
 pub fn Spans.least(self) -> Int? { @spans.first()?.low }
 
+// The least member that isn't below the floor.
+pub fn Spans.least_from(self, floor: Int) -> Int? {
+  span = try @spans.get(@first_reaching(floor))
+  max(span.low, floor)
+}
+
 pub fn Spans.overlaps(self, other: Spans) -> Bool {
   if @spans.size <= other.spans.size {
     @spans.any(span => other.touches(span))

@@ -16,6 +16,7 @@ test "sets agree with plain lists of ranges" (a: List<(Small, Small)>, b: List<(
     in_a = is_listed(a, value)
     in_b = is_listed(b, value)
     expect left.has(value) == in_a
+    expect left.least_from(value) == values.first_where(n => n >= value and is_listed(a, n))
     expect left.complement().has(value) == not in_a
     expect left.intersection(right).has(value) == (in_a and in_b)
     expect left.without(right).has(value) == (in_a and not in_b)

@@ -64,6 +64,15 @@ fn teams(table_count: Size, row_count: Size) -> Network {
   Network(fields, tables)
 }
 
+// A row for each pair of values, in order, so that every row takes the least input that's left.
+fn grid(side: Size) -> Network {
+  rows = List.filled_by(side * side, i => {
+    Row { when: [among("f0", [i / side]), among("f1", [i % side])], then: :finish("done") }
+  })
+
+  Network(numbered_fields(2, side - 1), [Table { name: "t0", rows }])
+}
+
 fn chain(table_count: Size) -> Network {
   Network(
     numbered_fields(1, 9),
@@ -105,6 +114,7 @@ fn main() {
   measure("a firewall of 5,000 rows", firewalls(1, 5000))
   measure("3 firewalls of 2,000 rows", firewalls(3, 2000))
   measure("5 tables of 200 rows on 12 fields", teams(5, 200))
+  measure("a grid of 100 by 100 rows", grid(100))
   measure("a chain of 5,000 tables", chain(5000))
   measure("a loop of 4,096 hops", counter(12), List.filled_by(12, i => among("f{i}", [0])))
 }
