@@ -3,18 +3,44 @@
 // The numbers from low to high, including both.
 pub data Span { low: Int, high: Int }
 
-// The spans are in order, with a gap between each and the next. Copies of a set share them.
+// Copies of a set share its spans.
 pub type Spans { pub readonly spans: Frozen<List<Span>> }
+  claim are_in_order(@spans.value)
+
+// No span is empty, and there's a gap between each and the next.
+spec fn are_in_order(spans: [Span]) -> Bool {
+  (every span in spans { span.low <= span.high }) and every j in 0..spans.size {
+    every i in 0..j { spans[i].high + 1 < spans[j].low }
+  }
+}
+
+pub spec fn any_includes(spans: [Span], value: Int) -> Bool {
+  any span in spans { span.low <= value <= span.high }
+}
+
+pub spec fn Spans.includes(self, value: Int) -> Bool {
+  opaque
+  any_includes(@spans.value, value)
+}
 
 // This is empty if low is above high.
 pub fn between(low: Int, high: Int) -> Spans {
+  claim every n: Int { result.includes(n) == (low <= n <= high) }
+
   Spans { spans: Frozen.of(if low <= high { [Span { low, high }] } else { [] }) }
 }
 
-pub fn everything() -> Spans { between(Int.min_value(), Int.max_value()) }
+pub fn everything() -> Spans {
+  claim every n: Int { result.includes(n) }
+
+  between(Int.min_value(), Int.max_value())
+}
 
 // The spans may be in any order, and may overlap.
 pub fn union_of(spans: [Span]) -> Spans {
+  claim every n: Int { result.includes(n) == any_includes(spans, n) }
+  claim terminates
+
   match spans {
     [] => Spans { spans: Frozen.of([]) }
     [span] => between(span.low, span.high)
@@ -23,18 +49,33 @@ pub fn union_of(spans: [Span]) -> Spans {
 }
 
 pub fn Spans.has(self, value: Int) -> Bool {
+  claim result == @includes(value)
+
   @spans.get(@first_reaching(value)) is some(span) and span.low <= value
 }
 
-pub fn Spans.least(self) -> Int? { @spans.first()?.low }
+pub fn Spans.least(self) -> Int? {
+  claim if result is some(least) { @includes(least) }
+  claim every n: Int {
+    if @includes(n) { result is some(least) and least <= n }
+  }
+
+  @spans.first()?.low
+}
 
 // The least member that isn't below the floor.
 pub fn Spans.least_from(self, floor: Int) -> Int? {
+  claim if result is some(least) { @includes(least) and least >= floor }
+
   span = try @spans.get(@first_reaching(floor))
   max(span.low, floor)
 }
 
 pub fn Spans.overlaps(self, other: Spans) -> Bool {
+  claim every n: Int {
+    if @includes(n) and other.includes(n) { result }
+  }
+
   if @spans.size <= other.spans.size {
     @spans.any(span => other.touches(span))
   } else {
@@ -42,11 +83,43 @@ pub fn Spans.overlaps(self, other: Spans) -> Bool {
   }
 }
 
-pub fn Spans.is_within(self, other: Spans) -> Bool { @spans.all(span => other.covers(span)) }
+pub fn Spans.is_within(self, other: Spans) -> Bool {
+  claim every n: Int {
+    if result and @includes(n) { other.includes(n) }
+  }
+
+  @spans.all(span => other.covers(span))
+}
 
 pub fn Spans.intersection(self, other: Spans) -> Spans {
+  claim every n: Int { result.includes(n) == (@includes(n) and other.includes(n)) }
+
   var common = List<Span>(), i = 0, j = 0
   while i < @spans.size and j < other.spans.size {
+    invariant 0 <= i <= @spans.size and 0 <= j <= other.spans.size
+    invariant are_in_order(common)
+    invariant every span in common {
+      if i < @spans.size and j < other.spans.size {
+        span.high + 1 < max(@spans[i].low, other.spans[j].low)
+      }
+    }
+
+    invariant every n: Int {
+      if any_includes(common, n) { @includes(n) and other.includes(n) }
+    }
+
+    invariant every p in 0..@spans.size {
+      every q in 0..other.spans.size {
+        every n: Int {
+          if (p < i or q < j)
+              and @spans[p].low <= n <= @spans[p].high
+              and other.spans[q].low <= n <= other.spans[q].high {
+            any_includes(common, n)
+          }
+        }
+      }
+    }
+
     a = @spans[i]
     b = other.spans[j]
     span = Span { low: max(a.low, b.low), high: min(a.high, b.high) }
@@ -58,8 +131,14 @@ pub fn Spans.intersection(self, other: Spans) -> Spans {
 }
 
 pub fn Spans.complement(self) -> Spans {
+  claim every n: Int { result.includes(n) == not @includes(n) }
+
   var gaps = List<Span>(), low = Int.min_value()
-  for span in @spans.value {
+  for at, span in @spans.value {
+    invariant low == if at == 0 { Int.min_value() } else { @spans[at - 1].high + 1 }
+    invariant are_in_order(gaps) and every gap in gaps { gap.high + 1 < low }
+    invariant every n: Int { any_includes(gaps, n) == (n < low and not @includes(n)) }
+
     if low < span.low { gaps.push(Span { low, high: span.low - 1 }) }
     if span.high == Int.max_value() { return Spans { spans: Frozen.of(gaps) } }
     low = span.high + 1
@@ -69,21 +148,42 @@ pub fn Spans.complement(self) -> Spans {
   Spans { spans: Frozen.of(gaps) }
 }
 
-pub fn Spans.without(self, other: Spans) -> Spans { @intersection(other.complement()) }
+pub fn Spans.without(self, other: Spans) -> Spans {
+  claim every n: Int {
+    result.includes(n) == (@includes(n) and not other.includes(n))
+  }
 
-fn Spans.union(self, other: Spans) -> Spans { @complement().without(other).complement() }
+  @intersection(other.complement())
+}
+
+fn Spans.union(self, other: Spans) -> Spans {
+  claim every n: Int { result.includes(n) == (@includes(n) or other.includes(n)) }
+
+  @complement().without(other).complement()
+}
 
 // Whether the set has any number of the span.
 fn Spans.touches(self, span: Span) -> Bool {
+  claim every n: Int {
+    if span.low <= n <= span.high and @includes(n) { result }
+  }
+
   @spans.get(@first_reaching(span.low)) is some(mine) and mine.low <= span.high
 }
 
 // Whether the set has every number of the span.
 fn Spans.covers(self, span: Span) -> Bool {
+  claim every n: Int {
+    if result and span.low <= n <= span.high { @includes(n) }
+  }
+
   @spans.get(@first_reaching(span.high)) is some(mine) and mine.low <= span.low
 }
 
 // The position of the first span that doesn't end before the value.
 fn Spans.first_reaching(self, value: Int) -> Int {
+  claim 0 <= result <= @spans.size
+  claim every at, span in @spans.value { (span.high < value) == (at < result) }
+
   @spans.partition_point(span => span.high < value)
 }
