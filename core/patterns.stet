@@ -11,7 +11,32 @@ pub data Pattern { conditions: Frozen<List<Condition>> }
 // The inputs whose every field is in the set for that field.
 pub data Bounds { sides: List<Spans> }
 
+pub spec fn Condition.includes(self, input: [Int]) -> Bool {
+  @field < input.size and @values.includes(input[@field])
+}
+
+pub spec fn Pattern.includes(self, input: [Int]) -> Bool {
+  opaque
+  every condition in @conditions.value { condition.includes(input) }
+}
+
+pub spec fn Bounds.includes(self, input: [Int]) -> Bool {
+  opaque
+  input.size == @sides.size and every field, side in @sides { side.includes(input[field]) }
+}
+
+pub spec fn any_matches(patterns: [Pattern], input: [Int]) -> Bool {
+  any pattern in patterns { pattern.includes(input) }
+}
+
+// Whether an input that has this value in this field could meet the conditions.
+pub spec fn all_admit(conditions: [Condition], field: Int, value: Int) -> Bool {
+  every condition in conditions { condition.field != field or condition.values.includes(value) }
+}
+
 pub fn Condition.holds(self, input: [Int]) -> Bool {
+  claim result == @includes(input)
+
   @field < input.size and @values.has(input[@field])
 }
 
@@ -20,10 +45,14 @@ pub fn Pattern.new(take conditions: List<Condition>) -> Pattern {
 }
 
 pub fn Pattern.matches(self, input: [Int]) -> Bool {
+  claim result == @includes(input)
+
   @conditions.all(condition => condition.holds(input))
 }
 
 pub fn Bounds.has(self, input: [Int]) -> Bool {
+  claim result == @includes(input)
+
   if input.size != @sides.size { return false }
   for field, side in @sides {
     if not side.has(input[field]) { return false }
@@ -34,28 +63,70 @@ pub fn Bounds.has(self, input: [Int]) -> Bool {
 
 // Keeps only the inputs that match the pattern.
 pub fn Bounds.narrow(edit self, pattern: Pattern) {
-  for condition in pattern.conditions.value {
+  claim @sides.size == old @sides.size
+  claim every field in 0..@sides.size {
+    every n: Int {
+      @sides[field].includes(n)
+        == ((old @sides)[field].includes(n) and all_admit(pattern.conditions.value, field, n))
+    }
+  }
+
+  claim every input: List<Int> {
+    @includes(input) == ((old self).includes(input) and pattern.includes(input))
+  }
+
+  for at, condition in pattern.conditions.value {
+    invariant @sides.size == old @sides.size
+    invariant every done in pattern.conditions[..at] { done.field < @sides.size }
+    invariant every field in 0..@sides.size {
+      every n: Int {
+        @sides[field].includes(n)
+          == ((old @sides)[field].includes(n) and all_admit(pattern.conditions[..at], field, n))
+      }
+    }
+
     @sides[condition.field] = @sides[condition.field].intersection(condition.values)
   }
 }
 
 // Drops the inputs that meet the condition.
 pub fn Bounds.cut(edit self, condition: Condition) {
+  claim @sides.size == old @sides.size
+  claim every input: List<Int> {
+    @includes(input) == ((old self).includes(input) and not condition.includes(input))
+  }
+
   @sides[condition.field] = @sides[condition.field].without(condition.values)
 }
 
 // Whether the pattern has a condition that no input within the bounds meets.
 pub fn Bounds.misses(self, pattern: Pattern) -> Bool {
+  claim every input: List<Int> {
+    if result and @includes(input) { not pattern.includes(input) }
+  }
+
   pattern.conditions.any(condition => not @sides[condition.field].overlaps(condition.values))
 }
 
 // Whether every input within the bounds meets the condition.
 pub fn Bounds.implies(self, condition: Condition) -> Bool {
+  claim every input: List<Int> {
+    if result and @includes(input) { condition.includes(input) }
+  }
+
   @sides[condition.field].is_within(condition.values)
 }
 
 // If the bounds imply all but one of the pattern's conditions, returns that one's position.
 pub fn Bounds.only_doubt(self, pattern: Pattern) -> Int? {
+  claim if result is some(at) {
+    0 <= at < pattern.conditions.size and every input: List<Int> {
+      if @includes(input) {
+        pattern.includes(input) == pattern.conditions[at].includes(input)
+      }
+    }
+  }
+
   first = try pattern.conditions.find_where(condition => not @implies(condition))
   if pattern.conditions[first + 1..].all(condition => @implies(condition)) { first } else { none }
 }

@@ -44,6 +44,7 @@ pub fn union_of(spans: [Span]) -> Spans {
   match spans {
     [] => Spans { spans: Frozen.of([]) }
     [span] => between(span.low, span.high)
+    // allow(deep-input): each level halves the list.
     else => union_of(spans[..spans.size / 2]).union(union_of(spans[spans.size / 2..]))
   }
 }
