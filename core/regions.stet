@@ -3,7 +3,7 @@
 // That's the shape of what reaches a row of a first-match table, so a region has at most one
 // exception for each row that it has passed. Cutting it into plain boxes could double its size at
 // every row.
-import ./patterns { Bounds, Pattern }
+import ./patterns { Bounds, Pattern, any_matches }
 import ./search
 
 // A region is never empty. Its example is its least input.
@@ -12,23 +12,54 @@ pub type Region {
   pub readonly exceptions: List<Pattern>,
   pub readonly example: List<Int>,
 }
+  claim is_in(@bounds, @exceptions, @example)
 
 // The inputs of a region that first match the pattern at this position, or that match none.
 pub data Part { inputs: Region, position: Size? }
 
+pub spec fn is_in(bounds: Bounds, exceptions: [Pattern], input: [Int]) -> Bool {
+  bounds.includes(input) and not any_matches(exceptions, input)
+}
+
+pub spec fn Region.includes(self, input: [Int]) -> Bool {
+  opaque
+  is_in(@bounds, @exceptions, input)
+}
+
+// Whether this is the position of the first pattern that the input matches, or none if it has none.
+pub spec fn is_first_match(patterns: [Pattern?], input: [Int], position: Int?) -> Bool {
+  (if position is some(at) { 0 <= at < patterns.size and is_match(patterns[at], input) })
+    and every at in 0..(position else patterns.size) { not is_match(patterns[at], input) }
+}
+
+pub spec fn is_match(candidate: Pattern?, input: [Int]) -> Bool {
+  candidate is some(pattern) and pattern.includes(input)
+}
+
 // Returns none if there would be nothing in the region, as do `within` and `without`.
 pub fn Region.of(take bounds: Bounds, exceptions: [Pattern]) -> Region? {
+  claim every input: List<Int> {
+    (result is some(region) and region.includes(input)) == is_in(old bounds, exceptions, input)
+  }
+
   kept = simplify(edit bounds, exceptions)
   example = try search.least_input(bounds, kept)
   Region { bounds, exceptions: kept, example }
 }
 
 pub fn Region.has(self, input: [Int]) -> Bool {
+  claim result == @includes(input)
+
   @bounds.has(input) and not @exceptions.any(exception => exception.matches(input))
 }
 
 // The part of the region that matches the pattern.
 pub fn Region.within(self, pattern: Pattern) -> Region? {
+  claim every input: List<Int> {
+    (result is some(part) and part.includes(input))
+      == (@includes(input) and pattern.includes(input))
+  }
+
   if @bounds.misses(pattern) { return none }
   var bounds = copy @bounds
   bounds.narrow(pattern)
@@ -44,8 +75,39 @@ pub fn Region.within(self, pattern: Pattern) -> Region? {
 
 // Divides the region by the first pattern that each input matches. A none matches nothing.
 pub fn Region.split(take self, patterns: [Pattern?]) -> List<Part> {
+  claim every input: List<Int> {
+    result.count(part => part.inputs.includes(input)) == Int((old self).includes(input))
+  }
+
+  claim every part in result {
+    every input: List<Int> {
+      if part.inputs.includes(input) {
+        (old self).includes(input) and is_first_match(patterns, input, part.position)
+      }
+    }
+  }
+
   var parts = List<Part>(), rest = self
   for position, candidate in patterns {
+    invariant every input: List<Int> {
+      parts.count(part => part.inputs.includes(input)) + Int(rest.includes(input))
+        == Int((old self).includes(input))
+    }
+
+    invariant every input: List<Int> {
+      if rest.includes(input) {
+        (old self).includes(input) and every at in 0..position { not is_match(patterns[at], input) }
+      }
+    }
+
+    invariant every part in parts {
+      every input: List<Int> {
+        if part.inputs.includes(input) {
+          (old self).includes(input) and is_first_match(patterns, input, part.position)
+        }
+      }
+    }
+
     pattern = candidate else continue
     inputs = rest.within(pattern) else continue
     parts.push(Part { inputs, position })
@@ -58,6 +120,11 @@ pub fn Region.split(take self, patterns: [Pattern?]) -> List<Part> {
 
 // The part of the region that doesn't match the pattern.
 pub fn Region.without(take self, pattern: Pattern) -> Region? {
+  claim every input: List<Int> {
+    (result is some(part) and part.includes(input))
+      == ((old self).includes(input) and not pattern.includes(input))
+  }
+
   var bounds = take @bounds, exceptions = take @exceptions
   if exclude(edit bounds, edit exceptions, pattern) {
     exceptions = simplify(edit bounds, exceptions)
@@ -75,17 +142,54 @@ pub fn Region.without(take self, pattern: Pattern) -> Region? {
 // Moves what it can of the exceptions into the bounds, and returns those that are still needed.
 // That keeps regions readable, and saves later work.
 fn simplify(edit bounds: Bounds, exceptions: [Pattern]) -> List<Pattern> {
-  var kept = List<Pattern>(), has_shrunk = false
-  for exception in exceptions {
-    if exclude(edit bounds, edit kept, exception) { has_shrunk = true }
+  claim every input: List<Int> {
+    is_in(bounds, result, input) == is_in(old bounds, exceptions, input)
   }
 
-  if has_shrunk { simplify(edit bounds, kept) } else { kept }
+  var kept = List<Pattern>(), has_shrunk = exclude_all(edit bounds, edit kept, exceptions)
+  while has_shrunk {
+    invariant every input: List<Int> {
+      is_in(bounds, kept, input) == is_in(old bounds, exceptions, input)
+    }
+
+    decreases kept.size + Int(has_shrunk)
+
+    again = replace(edit kept, [])
+    has_shrunk = exclude_all(edit bounds, edit kept, again)
+  }
+
+  kept
+}
+
+fn exclude_all(edit bounds: Bounds, edit exceptions: List<Pattern>, patterns: [Pattern]) -> Bool {
+  claim exceptions.size + Int(result) <= old exceptions.size + patterns.size
+  claim every input: List<Int> {
+    is_in(bounds, exceptions, input)
+      == (is_in(old bounds, old exceptions, input) and not any_matches(patterns, input))
+  }
+
+  var has_shrunk = false
+  for at, pattern in patterns {
+    invariant exceptions.size + Int(has_shrunk) <= old exceptions.size + at
+    invariant every input: List<Int> {
+      is_in(bounds, exceptions, input)
+        == (is_in(old bounds, old exceptions, input) and not any_matches(patterns[..at], input))
+    }
+
+    if exclude(edit bounds, edit exceptions, pattern) { has_shrunk = true }
+  }
+
+  has_shrunk
 }
 
 // Takes the pattern's inputs out, and returns whether the bounds shrank. They can stand for a
 // pattern when only one of its conditions is in doubt.
 fn exclude(edit bounds: Bounds, edit exceptions: List<Pattern>, pattern: Pattern) -> Bool {
+  claim every input: List<Int> {
+    is_in(bounds, exceptions, input)
+      == (is_in(old bounds, old exceptions, input) and not pattern.includes(input))
+  }
+
   if bounds.misses(pattern) { return false }
   if bounds.only_doubt(pattern) is some(at) {
     bounds.cut(pattern.conditions[at])
