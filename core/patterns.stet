@@ -29,6 +29,10 @@ pub spec fn any_matches(patterns: [Pattern], input: [Int]) -> Bool {
   any pattern in patterns { pattern.includes(input) }
 }
 
+pub spec fn is_match(candidate: Pattern?, input: [Int]) -> Bool {
+  candidate is some(pattern) and pattern.includes(input)
+}
+
 // Whether an input that has this value in this field could meet the conditions.
 pub spec fn all_admit(conditions: [Condition], field: Int, value: Int) -> Bool {
   every condition in conditions { condition.field != field or condition.values.includes(value) }
@@ -48,6 +52,11 @@ pub fn Pattern.matches(self, input: [Int]) -> Bool {
   claim result == @includes(input)
 
   @conditions.all(condition => condition.holds(input))
+}
+
+// Whether the pattern only tests fields that exist.
+pub fn Pattern.fits(self, field_count: Int) -> Bool {
+  @conditions.all(condition => condition.field < field_count)
 }
 
 pub fn Bounds.has(self, input: [Int]) -> Bool {

@@ -3,7 +3,7 @@
 // That's the shape of what reaches a row of a first-match table, so a region has at most one
 // exception for each row that it has passed. Cutting it into plain boxes could double its size at
 // every row.
-import ./patterns { Bounds, Pattern, any_matches }
+import ./patterns { Bounds, Pattern, any_matches, is_match }
 import ./search
 
 // A region is never empty. Its example is its least input.
@@ -30,10 +30,6 @@ pub spec fn Region.includes(self, input: [Int]) -> Bool {
 pub spec fn is_first_match(patterns: [Pattern?], input: [Int], position: Int?) -> Bool {
   (if position is some(at) { 0 <= at < patterns.size and is_match(patterns[at], input) })
     and every at in 0..(position else patterns.size) { not is_match(patterns[at], input) }
-}
-
-pub spec fn is_match(candidate: Pattern?, input: [Int]) -> Bool {
-  candidate is some(pattern) and pattern.includes(input)
 }
 
 // Returns none if there would be nothing in the region, as do `within` and `without`.

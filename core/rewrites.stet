@@ -1,6 +1,6 @@
 // The constants that have been written over an input's fields. Rows only assign constants, so these
 // and the original input are all that's needed to know its fields at any point of its journey.
-import ./patterns { Condition, Pattern }
+import ./patterns { Condition, Pattern, is_match }
 import ./spans
 
 // A field that has none, or is past the end of the list, keeps its original value.
@@ -14,11 +14,31 @@ pub fn Rewrites.get(self, field: Int) -> Int? {
   if 0 <= field < @constants.size { @constants[field] } else { none }
 }
 
+pub spec fn Rewrites.applied(self, input: [Int]) -> [Int] {
+  opaque
+
+  claim result.size == input.size
+  claim every field in 0..input.size {
+    result[field]
+      == if field < @constants.size and @constants[field] is some(constant) {
+        constant
+      } else {
+        input[field]
+      }
+  }
+
+  range_list(0, input.size).map(field => (@constants.get(field) else none) else input[field])
+}
+
 pub fn Rewrites.apply(self, input: [Int]) -> List<Int> {
+  claim result == @applied(input)
+
   List.filled_by(input.size, field => @get(field) else input[field])
 }
 
 pub fn Rewrites.followed_by(self, later: Rewrites) -> Rewrites {
+  claim every input: List<Int> { result.applied(input) == later.applied(@applied(input)) }
+
   size = max(@constants.size, later.constants.size)
   Rewrites(List.filled_by(size, field => later.get(field) else @get(field)))
 }
@@ -26,8 +46,16 @@ pub fn Rewrites.followed_by(self, later: Rewrites) -> Rewrites {
 // The original inputs that match the pattern once they're rewritten, or none if a constant fails
 // it.
 pub fn Rewrites.originals_matching(self, pattern: Pattern) -> Pattern? {
+  claim every input: List<Int> {
+    if pattern.fits(input.size) { is_match(result, input) == pattern.includes(@applied(input)) }
+  }
+
   var tests_a_constant = false
-  for condition in pattern.conditions.value {
+  for at, condition in pattern.conditions.value {
+    invariant every done in pattern.conditions[..at] {
+      if @get(done.field) is some(constant) { tests_a_constant and done.values.includes(constant) }
+    }
+
     constant = @get(condition.field) else continue
     if not condition.values.has(constant) { return none }
     tests_a_constant = true
@@ -40,8 +68,21 @@ pub fn Rewrites.originals_matching(self, pattern: Pattern) -> Pattern? {
 // The original inputs that come out the same under both rewrites, or none if there aren't any.
 // Writing 5 over a field changes nothing for the inputs that had 5 there all along.
 pub fn Rewrites.originals_agreeing(self, other: Rewrites, field_count: Size) -> Pattern? {
+  claim every input: List<Int> {
+    if input.size == field_count {
+      is_match(result, input) == (@applied(input) == other.applied(input))
+    }
+  }
+
   var conditions = List<Condition>()
   for field in 0..field_count {
+    invariant every input: List<Int> {
+      if input.size == field_count {
+        (every condition in conditions { condition.includes(input) })
+          == every done in 0..field { @applied(input)[done] == other.applied(input)[done] }
+      }
+    }
+
     match (@get(field), other.get(field)) {
       (none, none) => {}
       (some(mine), some(theirs)) => if mine != theirs { return none }

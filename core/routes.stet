@@ -18,13 +18,92 @@ pub type Outcome = finished(Size) | unmatched | looped(Size)
 
 pub data Route { path: List<Hop>, outcome: Outcome }
 
+// The definitions from here to `is_route` say what the tables mean. Both running and tracing are
+// proved against them.
+
+// Where an input is, and what its fields are now.
+pub spec data State { table: Int, fields: List<Int> }
+
+pub spec fn Rulebook.row_for(self, state: State) -> Int? {
+  rules = try @tables.get(state.table)
+  rules.find_where(rule => rule.when.includes(state.fields))
+}
+
+pub spec fn Rulebook.rule_for(self, state: State) -> Rule? {
+  rules = try @tables.get(state.table)
+  rules.get(try @row_for(state))
+}
+
+pub spec fn Rulebook.action_for(self, state: State) -> Action? { @rule_for(state)?.then }
+
+pub spec fn Rulebook.step(self, state: State) -> State {
+  rule = @rule_for(state) else return state
+  State {
+    table: if rule.then is :forward(next) { next } else { state.table },
+    fields: rule.rewrites.applied(state.fields),
+  }
+}
+
+pub spec fn Rulebook.after(self, first: State, hops: Int) -> State {
+  if hops <= 0 { first } else { @step(@after(first, hops - 1)) }
+}
+
+// Each hop takes the first row that matches, was forwarded by the hop before, and repeats no state.
+pub spec fn Rulebook.is_path(self, first: State, path: [Hop]) -> Bool {
+  every at, hop in path {
+    hop.table == @after(first, at).table
+      and hop.row == @row_for(@after(first, at))
+      and (at == 0 or @action_for(@after(first, at - 1)) is some(:forward(_)))
+      and every earlier in 0..at { @after(first, earlier) != @after(first, at) }
+  }
+}
+
+// The input has taken this path so far, and is now sent to this table.
+pub spec fn Rulebook.is_on_the_way(self, first: State, path: [Hop], table: Int) -> Bool {
+  @is_path(first, path)
+    and @after(first, path.size).table == table
+    and (path.size == 0 or @action_for(@after(first, path.size - 1)) is some(:forward(_)))
+}
+
+pub spec fn Rulebook.is_route(self, first: State, route: Route) -> Bool {
+  size = route.path.size
+  last_action = @action_for(@after(first, size - 1))
+  size > 0 and @is_path(first, route.path) and match route.outcome {
+    :finished(ending) => last_action is some(:finish(reached)) and reached == ending
+    :unmatched => last_action is none
+    :looped(at) =>
+      last_action is some(:forward(_)) and at < size and @after(first, at) == @after(first, size)
+  }
+}
+
+// An input has only one route, so any two functions that find it agree.
+pub proof fn route_is_unique(book: Rulebook, first: State, a: Route, b: Route) {
+  require book.is_route(first, a), book.is_route(first, b)
+  claim a == b
+}
+
 // Returns the input's route, and its fields at the end of it.
 pub fn Rulebook.run(self, start: Size, input: [Int]) -> (Route, List<Int>) {
   require start < @tables.size
+  claim @is_route(State { table: start, fields: input }, result.0)
+  claim result.1 == @after(State { table: start, fields: input }, result.0.path.size).fields
 
+  spec first = State { table: start, fields: input }
   var path = List<Hop>(), table = start, fields = copy input
   var seen = Map<(Size, List<Int>), Size>()
   loop {
+    invariant table < @tables.size
+    invariant @is_on_the_way(first, path, table) and fields == @after(first, path.size).fields
+    invariant every key, at in seen {
+      at < path.size and @after(first, at) == State { table: key.0, fields: key.1 }
+    }
+
+    invariant every key: (Size, List<Int>) {
+      every at in 0..path.size {
+        if @after(first, at) == State { table: key.0, fields: key.1 } { seen.has(key) }
+      }
+    }
+
     first_seen = seen.get_or_insert((table, copy fields), path.size)
     if first_seen < path.size {
       return (Route { path, outcome: :looped(first_seen) }, fields)
@@ -43,5 +122,5 @@ pub fn Rulebook.run(self, start: Size, input: [Int]) -> (Route, List<Int>) {
 
 fn fits(rule: Rule, field_count: Size, table_count: Size) -> Bool {
   if rule.then is :forward(table) and table >= table_count { return false }
-  rule.when.conditions.all(condition => condition.field < field_count)
+  rule.when.fits(field_count)
 }
