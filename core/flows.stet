@@ -5,7 +5,7 @@
 import ./patterns { Pattern }
 import ./regions { Part, Region }
 import ./rewrites { Rewrites }
-import ./routes { Hop, Outcome, Route, Rule, Rulebook }
+import ./routes { Hop, Outcome, Route, Rulebook, State }
 
 // The inputs that take one route, and what's been written over their fields by the end of it.
 pub data Flow { inputs: Region, route: Route, rewrites: Rewrites }
@@ -22,16 +22,72 @@ data Branch {
   stage: Stage,
 }
 
+// The flow has the route that this input takes, and the fields that it ends with.
+pub spec fn Flow.describes(self, book: Rulebook, start: Int, input: [Int]) -> Bool {
+  first = State { table: start, fields: input }
+  book.is_route(first, @route)
+    and @rewrites.applied(input) == book.after(first, @route.path.size).fields
+}
+
+// All that the branch records is true of this input's journey.
+spec fn Branch.describes(self, book: Rulebook, start: Int, input: [Int]) -> Bool {
+  opaque
+  first = State { table: start, fields: input }
+  now = book.after(first, @path.size)
+  input.size == book.field_count
+    and @earlier.size == @path.size
+    and (every at, rewrites in @earlier { rewrites.applied(input) == book.after(first, at).fields })
+    and @rewrites.applied(input) == now.fields
+    and match @stage {
+      :arriving(table) => book.is_on_the_way(first, @path, table)
+      :entered(table) => book.is_on_the_way(first, @path, table)
+        and every at in 0..@path.size { book.after(first, at) != now }
+      :ended(outcome) => book.is_route(first, Route { path: @path, outcome })
+    }
+}
+
+spec fn is_sound(book: Rulebook, start: Int, branch: Branch) -> Bool {
+  every input: List<Int> {
+    if branch.inputs.includes(input) { branch.describes(book, start, input) }
+  }
+}
+
 // Returns a flow for each route that's taken, in the order of their rows.
 pub fn trace(book: Rulebook, start: Size, take inputs: Region) -> List<Flow> {
   require start < book.tables.size, inputs.bounds.sides.size == book.field_count
 
+  // Each starting input is in exactly one flow, and no other input is in any.
+  claim every input: List<Int> {
+    result.count(flow => flow.inputs.includes(input)) == Int((old inputs).includes(input))
+  }
+
+  claim every flow in result {
+    every input: List<Int> {
+      if flow.inputs.includes(input) { flow.describes(book, start, input) }
+    }
+  }
+
   first = Branch { inputs, path: [], earlier: [], rewrites: Rewrites([]), stage: :arriving(start) }
   var flows = List<Flow>(), pending: List<Branch> = [first]
   while pending.pop() is some(branch) {
+    invariant every input: List<Int> {
+      flows.count(flow => flow.inputs.includes(input))
+          + pending.count(next => next.inputs.includes(input))
+        == Int((old inputs).includes(input))
+    }
+
+    invariant every next in pending { is_sound(book, start, next) }
+    invariant every flow in flows {
+      every input: List<Int> {
+        if flow.inputs.includes(input) { flow.describes(book, start, input) }
+      }
+    }
+
     match branch.stage {
-      :arriving(table) => pending.append(split_by_loop(book, branch, table).reversed())
-      :entered(table) => pending.append(split_by_row(book, branch, table).reversed())
+      :arriving(table) =>
+        pending.append(split_by_loop(book, proof_only(start), branch, table).reversed())
+      :entered(table) =>
+        pending.append(split_by_row(book, proof_only(start), branch, table).reversed())
       :ended(outcome) => {
         route = Route { path: branch.path, outcome }
         flows.push(Flow { inputs: branch.inputs, route, rewrites: branch.rewrites })
@@ -43,7 +99,20 @@ pub fn trace(book: Rulebook, start: Size, take inputs: Region) -> List<Flow> {
 }
 
 // Ends the inputs that have been at this table before with the same fields, and lets the rest in.
-fn split_by_loop(book: Rulebook, branch: Branch, table: Size) -> List<Branch> {
+fn split_by_loop(
+  book: Rulebook,
+  start: ProofOnly<Size>,
+  branch: Branch,
+  table: Size,
+) -> List<Branch> {
+  proved require branch.stage == :arriving(table)
+  proved require is_sound(book, start, branch)
+  claim every input: List<Int> {
+    result.count(next => next.inputs.includes(input)) == Int(branch.inputs.includes(input))
+  }
+
+  claim every next in result { is_sound(book, start, next) }
+
   repeats = List.filled_by(branch.path.size, at => repeating(book, branch, table, at))
   branch.inputs.split(repeats).map(part => {
     stage: Stage = if part.position is some(at) { :ended(:looped(at)) } else { :entered(table) }
@@ -57,17 +126,60 @@ fn repeating(book: Rulebook, branch: Branch, table: Size, at: Int) -> Pattern? {
   branch.rewrites.originals_agreeing(branch.earlier[at], book.field_count)
 }
 
-fn split_by_row(book: Rulebook, branch: Branch, table: Size) -> List<Branch> {
-  rules = book.tables[table]
-  tests = rules.map(rule => branch.rewrites.originals_matching(rule.when))
-  branch.inputs.split(tests).map(part => after_hop(branch, table, rules, part))
+fn split_by_row(
+  book: Rulebook,
+  start: ProofOnly<Size>,
+  branch: Branch,
+  table: Size,
+) -> List<Branch> {
+  proved require branch.stage == :entered(table)
+  proved require is_sound(book, start, branch)
+  claim every input: List<Int> {
+    result.count(next => next.inputs.includes(input)) == Int(branch.inputs.includes(input))
+  }
+
+  claim every next in result { is_sound(book, start, next) }
+
+  tests = book.tables[table].map(rule => branch.rewrites.originals_matching(rule.when))
+  parts = branch.inputs.split(tests)
+  prove every part in parts {
+    every input: List<Int> {
+      if part.inputs.includes(input) {
+        part.position
+          == book.row_for(book.after(State { table: start, fields: input }, branch.path.size))
+      }
+    }
+  }
+
+  branches = parts.map(part => after_hop(book, start, branch, table, part))
+  proof same_inputs(parts, branches)
+  branches
 }
 
-fn after_hop(branch: Branch, table: Size, rules: [Rule], part: Part) -> Branch {
+fn after_hop(
+  book: Rulebook,
+  start: ProofOnly<Size>,
+  branch: Branch,
+  table: Size,
+  part: Part,
+) -> Branch {
+  proved require branch.stage == :entered(table)
+  proved require every input: List<Int> {
+    if part.inputs.includes(input) {
+      branch.describes(book, start, input)
+        and part.position
+          == book.row_for(book.after(State { table: start, fields: input }, branch.path.size))
+    }
+  }
+
+  claim result.inputs == part.inputs
+  claim is_sound(book, start, result)
+
   var rewrites = branch.rewrites, stage = Stage.ended(:unmatched)
   if part.position is some(row) {
-    rewrites = rewrites.followed_by(rules[row].rewrites)
-    stage = match rules[row].then {
+    rule = book.tables[table][row]
+    rewrites = rewrites.followed_by(rule.rewrites)
+    stage = match rule.then {
       :forward(next) => :arriving(next)
       :finish(ending) => :ended(:finished(ending))
     }
@@ -80,4 +192,27 @@ fn after_hop(branch: Branch, table: Size, rules: [Rule], part: Part) -> Branch {
     rewrites,
     stage,
   }
+}
+
+proof fn same_inputs(parts: [Part], branches: [Branch]) {
+  require parts.size == branches.size,
+    every at, part in parts { branches[at].inputs == part.inputs }
+  claim every input: List<Int> {
+    branches.count(next => next.inputs.includes(input))
+      == parts.count(part => part.inputs.includes(input))
+  }
+}
+
+// Running any of a flow's inputs singly gives the flow's route and its rewrites.
+pub proof fn running_agrees(book: Rulebook, start: Size, flow: Flow, input: List<Int>) {
+  require start < book.tables.size, flow.describes(book, start, input)
+  claim book.run(start, input).0 == flow.route
+  claim book.run(start, input).1 == flow.rewrites.applied(input)
+
+  routes.route_is_unique(
+    book,
+    State { table: start, fields: input },
+    flow.route,
+    book.run(start, input).0,
+  )
 }

@@ -1,4 +1,5 @@
 import ./patterns { Bounds }
+import ./routes { Rule }
 import ./samples {
   SmallPattern, SmallRewrites, between, hop, pattern_of, rewrites_of, rule, small_bounds,
   small_inputs,
