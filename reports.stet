@@ -57,8 +57,34 @@ pub fn Report.bypassing(self, table: Str, within: [Test] = [], excused: [Text] =
 }
 
 fn bypasses(traced: [Flow], table: Str, required: Pattern, excused: [Text]) -> List<Flow> {
+  // Every input that bypasses the table is reported, as often as it's in the traced flows.
+  claim every input: List<Int> {
+    result.count(flow => flow.inputs.members.includes(input)) == traced.count(
+      flow => flow.inputs.members.includes(input)
+        and required.includes(input)
+        and is_bypass(flow, table, excused)
+    )
+  }
+
+  // No input is accused that visited the table, or with a path that it didn't take.
+  claim every bypass in result {
+    is_bypass(bypass, table, excused) and any flow in traced { is_part_of(bypass, flow) }
+  }
+
   var found = List<Flow>()
-  for flow in traced {
+  for at, flow in traced {
+    invariant every input: List<Int> {
+      found.count(bypass => bypass.inputs.members.includes(input)) == traced[..at].count(
+        done => done.inputs.members.includes(input)
+          and required.includes(input)
+          and is_bypass(done, table, excused)
+      )
+    }
+
+    invariant every bypass in found {
+      is_bypass(bypass, table, excused) and any done in traced { is_part_of(bypass, done) }
+    }
+
     if flow.path.any(hop => hop.table == table) { continue }
     if flow.outcome is :finished(ending) and excused.has(ending) { continue }
     members = flow.inputs.members.within(required) else continue
@@ -66,6 +92,17 @@ fn bypasses(traced: [Flow], table: Str, required: Pattern, excused: [Text]) -> L
   }
 
   found
+}
+
+spec fn is_bypass(flow: Flow, table: Str, excused: [Text]) -> Bool {
+  (every hop in flow.path { hop.table != table })
+    and every ending in excused { flow.outcome != :finished(ending) }
+}
+
+spec fn is_part_of(part: Flow, whole: Flow) -> Bool {
+  part.path == whole.path and part.outcome == whole.outcome and every input: List<Int> {
+    if part.inputs.members.includes(input) { whole.inputs.members.includes(input) }
+  }
 }
 
 pub fn Region.has(self, input: Input) -> Bool fails Problem { @members.has(@schema.encode(input)) }
