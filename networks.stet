@@ -87,6 +87,18 @@ fn ending_position(endings: Names, name: Str) -> Size {
   endings.positions.get(name) else fail Problem.unknown_ending(name)
 }
 
+spec fn Network.is_named(self, route: routes.Route, path: [Hop], outcome: Outcome) -> Bool {
+  path.size == route.path.size
+    and (every at, hop in route.path {
+      @tables.list.get(hop.table) == path[at].table and hop.row == path[at].row
+    })
+    and match route.outcome {
+      :finished(ending) => outcome is :finished(name) and @endings.list.get(ending) == name
+      :unmatched => outcome is :unmatched
+      :looped(at) => outcome == :looped(at)
+    }
+}
+
 fn Network.named_path(self, path: [routes.Hop]) -> List<Hop> {
   path.map(hop => Hop { table: @tables.list[hop.table], row: hop.row })
 }

@@ -21,16 +21,59 @@ pub type Report {
 // tests in `within`, apart from those that pass all the tests of one of the exceptions.
 pub fn Network.trace(self, start: Str, within: [Test] = [], exceptions: [List<Test>] = []) -> Report
     fails Problem {
+  // Each starting input is in exactly one flow, and no other input is in any.
+  claim if succeeds and @schema.region(within, exceptions) returns starting {
+    every codes: List<Int> {
+      result.flows.count(flow => flow.inputs.members.includes(codes))
+        == Int(starting is some(region) and region.includes(codes))
+    }
+  }
+
+  // Running any of a flow's inputs singly gives the flow's path and outcome.
+  claim if succeeds {
+    every flow in result.flows {
+      every input: Input {
+        if flow.inputs.has(input) returns true and @run(start, input) returns journey {
+          journey.path == flow.path and journey.outcome == flow.outcome
+        }
+      }
+    }
+  }
+
   first = table_position(@tables, start)
-  var bounds = @schema.everything()
-  bounds.narrow(@schema.pattern(within))
-  inputs = regions.Region.of(bounds, exceptions.map(tests => @schema.pattern(tests)))
-  found = if inputs is some(region) { flows.trace(@book, first, region) } else { [] }
-  Report {
-    flows: found.map(flow => @named_flow(flow)),
-    schema: @schema,
-    tables: @tables,
-    endings: @endings,
+  var named = List<Flow>()
+  if @schema.region(within, exceptions) is some(region) {
+    found = flows.trace(@book, first, region)
+    for at, flow in found {
+      invariant every codes: List<Int> {
+        named.count(done => done.inputs.members.includes(codes))
+          == found[..at].count(done => done.inputs.includes(codes))
+      }
+
+      invariant every done in named { @is_sound(first, done) }
+
+      proof flows.route_is_shared(@book, first, flow)
+      named.push(@named_flow(flow))
+    }
+  }
+
+  Report { flows: named, schema: @schema, tables: @tables, endings: @endings }
+}
+
+fn Schema.region(self, within: [Test], exceptions: [List<Test>]) -> regions.Region? {
+  var bounds = @everything()
+  bounds.narrow(@pattern(within))
+  regions.Region.of(bounds, exceptions.map(tests => @pattern(tests)))
+}
+
+spec fn Network.is_sound(self, start: Int, flow: Flow) -> Bool {
+  identical(flow.inputs.schema, @schema) and every codes: List<Int> {
+    every route: routes.Route {
+      if flow.inputs.members.includes(codes)
+          and @book.is_route(routes.State { table: start, fields: codes }, route) {
+        @is_named(route, flow.path, flow.outcome)
+      }
+    }
   }
 }
 
@@ -111,6 +154,9 @@ pub fn Region.has(self, input: Input) -> Bool fails Problem { @members.has(@sche
 pub fn Region.example(self) -> Input { @schema.decode(@members.example) }
 
 fn Network.named_flow(self, flow: flows.Flow) -> Flow {
+  claim result.inputs.members == flow.inputs and identical(result.inputs.schema, @schema)
+  claim @is_named(flow.route, result.path, result.outcome)
+
   var rewrites = Map<Text, Value>()
   for field, column in @schema.columns {
     if flow.rewrites.get(field) is some(code) { rewrites[column.field] = column.decode(code) }

@@ -203,16 +203,20 @@ proof fn same_inputs(parts: [Part], branches: [Branch]) {
   }
 }
 
-// Running any of a flow's inputs singly gives the flow's route and its rewrites.
-pub proof fn running_agrees(book: Rulebook, start: Size, flow: Flow, input: List<Int>) {
-  require start < book.tables.size, flow.describes(book, start, input)
-  claim book.run(start, input).0 == flow.route
-  claim book.run(start, input).1 == flow.rewrites.applied(input)
+// Whatever finds a route for one of a flow's inputs, as a single run does, finds the flow's route.
+pub proof fn route_is_shared(book: Rulebook, start: Size, flow: Flow) {
+  require every input: List<Int> {
+    if flow.inputs.includes(input) { flow.describes(book, start, input) }
+  }
 
-  routes.route_is_unique(
-    book,
-    State { table: start, fields: input },
-    flow.route,
-    book.run(start, input).0,
-  )
+  claim every input: List<Int> {
+    every route: Route {
+      if flow.inputs.includes(input)
+          and book.is_route(State { table: start, fields: input }, route) {
+        route == flow.route
+      }
+    }
+  } by {
+    routes.route_is_unique(book, State { table: start, fields: input }, route, flow.route)
+  }
 }
