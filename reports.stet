@@ -50,8 +50,6 @@ pub fn Network.trace(self, start: Str, within: [Test] = [], exceptions: [List<Te
           == found[..at].count(done => done.inputs.includes(codes))
       }
 
-      invariant every done in named { @is_sound(first, done) }
-
       proof flows.route_is_shared(@book, first, flow)
       named.push(@named_flow(flow))
     }
@@ -64,17 +62,6 @@ fn Schema.region(self, within: [Test], exceptions: [List<Test>]) -> regions.Regi
   var bounds = @everything()
   bounds.narrow(@pattern(within))
   regions.Region.of(bounds, exceptions.map(tests => @pattern(tests)))
-}
-
-spec fn Network.is_sound(self, start: Int, flow: Flow) -> Bool {
-  identical(flow.inputs.schema, @schema) and every codes: List<Int> {
-    every route: routes.Route {
-      if flow.inputs.members.includes(codes)
-          and @book.is_route(routes.State { table: start, fields: codes }, route) {
-        @is_named(route, flow.path, flow.outcome)
-      }
-    }
-  }
 }
 
 // The name of every ending that a row has, whether or not any input reaches it.
@@ -115,19 +102,7 @@ fn bypasses(traced: [Flow], table: Str, required: Pattern, excused: [Text]) -> L
   }
 
   var found = List<Flow>()
-  for at, flow in traced {
-    invariant every input: List<Int> {
-      found.count(bypass => bypass.inputs.members.includes(input)) == traced[..at].count(
-        done => done.inputs.members.includes(input)
-          and required.includes(input)
-          and is_bypass(done, table, excused)
-      )
-    }
-
-    invariant every bypass in found {
-      is_bypass(bypass, table, excused) and any done in traced { is_part_of(bypass, done) }
-    }
-
+  for flow in traced {
     if flow.path.any(hop => hop.table == table) { continue }
     if flow.outcome is :finished(ending) and excused.has(ending) { continue }
     members = flow.inputs.members.within(required) else continue

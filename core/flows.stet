@@ -217,6 +217,7 @@ pub proof fn route_is_shared(book: Rulebook, start: Size, flow: Flow) {
       }
     }
   } by {
+    // Both are routes of the same input, and it only has one.
     routes.route_is_unique(book, State { table: start, fields: input }, route, flow.route)
   }
 }

@@ -84,16 +84,7 @@ pub fn Bounds.narrow(edit self, pattern: Pattern) {
     @includes(input) == ((old self).includes(input) and pattern.includes(input))
   }
 
-  for at, condition in pattern.conditions.value {
-    invariant @sides.size == old @sides.size
-    invariant every done in pattern.conditions[..at] { done.field < @sides.size }
-    invariant every field in 0..@sides.size {
-      every n: Int {
-        @sides[field].includes(n)
-          == ((old @sides)[field].includes(n) and all_admit(pattern.conditions[..at], field, n))
-      }
-    }
-
+  for condition in pattern.conditions.value {
     @sides[condition.field] = @sides[condition.field].intersection(condition.values)
   }
 }

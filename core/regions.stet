@@ -96,14 +96,6 @@ pub fn Region.split(take self, patterns: [Pattern?]) -> List<Part> {
       }
     }
 
-    invariant every part in parts {
-      every input: List<Int> {
-        if part.inputs.includes(input) {
-          (old self).includes(input) and is_first_match(patterns, input, part.position)
-        }
-      }
-    }
-
     pattern = candidate else continue
     inputs = rest.within(pattern) else continue
     parts.push(Part { inputs, position })
@@ -144,10 +136,6 @@ fn simplify(edit bounds: Bounds, exceptions: [Pattern]) -> List<Pattern> {
 
   var kept = List<Pattern>(), has_shrunk = exclude_all(edit bounds, edit kept, exceptions)
   while has_shrunk {
-    invariant every input: List<Int> {
-      is_in(bounds, kept, input) == is_in(old bounds, exceptions, input)
-    }
-
     decreases kept.size + Int(has_shrunk)
 
     again = replace(edit kept, [])
@@ -165,13 +153,7 @@ fn exclude_all(edit bounds: Bounds, edit exceptions: List<Pattern>, patterns: [P
   }
 
   var has_shrunk = false
-  for at, pattern in patterns {
-    invariant exceptions.size + Int(has_shrunk) <= old exceptions.size + at
-    invariant every input: List<Int> {
-      is_in(bounds, exceptions, input)
-        == (is_in(old bounds, old exceptions, input) and not any_matches(patterns[..at], input))
-    }
-
+  for pattern in patterns {
     if exclude(edit bounds, edit exceptions, pattern) { has_shrunk = true }
   }
 

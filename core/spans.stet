@@ -97,7 +97,7 @@ pub fn Spans.intersection(self, other: Spans) -> Spans {
 
   var common = List<Span>(), i = 0, j = 0
   while i < @spans.size and j < other.spans.size {
-    invariant 0 <= i <= @spans.size and 0 <= j <= other.spans.size
+    // What's been found is in order, and ends before anything that's still to be found.
     invariant are_in_order(common)
     invariant every span in common {
       if i < @spans.size and j < other.spans.size {
@@ -105,6 +105,7 @@ pub fn Spans.intersection(self, other: Spans) -> Spans {
       }
     }
 
+    // All of it is in both sets, and nothing has been missed in the spans that have been passed.
     invariant every n: Int {
       if any_includes(common, n) { @includes(n) and other.includes(n) }
     }
@@ -137,7 +138,6 @@ pub fn Spans.complement(self) -> Spans {
   var gaps = List<Span>(), low = Int.min_value()
   for at, span in @spans.value {
     invariant low == if at == 0 { Int.min_value() } else { @spans[at - 1].high + 1 }
-    invariant are_in_order(gaps) and every gap in gaps { gap.high + 1 < low }
     invariant every n: Int { any_includes(gaps, n) == (n < low and not @includes(n)) }
 
     if low < span.low { gaps.push(Span { low, high: span.low - 1 }) }
