@@ -72,3 +72,19 @@ test "a misspelled name is refused, and doesn't give an empty answer" {
   expect report.bypassing("repack", excused: ["Van"]) fails :unknown_ending("Van")
   expect report.flows[0].inputs.has(parcel(1, "EU")) fails :unknown_value("zone", _)
 }
+
+test "a field may have every Int, and its ends are traced like any other value" {
+  least = Int.min_value()
+  greatest = Int.max_value()
+  rows: List<Row> = [
+    Row { when: [at_most("n", least)], then: :finish("least") },
+    Row { set: [("n", :number(greatest))], then: :forward("again") },
+  ]
+
+  network = Network([Field.number("n", least, greatest)], [Table { name: "again", rows }])
+  expect network.trace("again").flows.map(flow => (flow.inputs.within(), flow.outcome)) == [
+    ([among("n", [least])], :finished("least")),
+    ([among("n", [greatest])], :looped(0)),
+    ([between("n", least + 1, greatest - 1)], :looped(1)),
+  ]
+}
