@@ -1,3 +1,110 @@
 # tabletrace
-A Stet package that pushes whole sets of inputs through chained rule tables, and finds where each
-ends up. SPEC.md has the brief, and NOTES.md the rules.
+A Stet package that pushes whole sets of inputs through chained rule tables. The tables' rows test
+ranges and sets, assign constants to fields, and then forward or finish. It tells you which inputs
+reach each ending, which loop, which match nothing, and which bypass a table that they have to visit.
+
+Add it to your project with `stet add PATH/TO/THIS/FOLDER local/tabletrace`. Then:
+
+```stet
+import local/tabletrace { Field, Network, Row, Table, at_most, one_of }
+
+fn main() {
+  fields = [Field.number("grams", 1, 30_000), Field.choice("zone", ["home", "world"])]
+  intake: List<Row> = [
+    Row { when: [at_most("grams", 100)], then: :finish("posted") },
+    Row { when: [one_of("zone", ["world"])], then: :forward("customs") },
+  ]
+
+  customs: List<Row> = [
+    Row { when: [at_most("grams", 2000)], then: :finish("posted") },
+    Row { set: [("grams", :number(2001))], then: :forward("intake") },
+  ]
+
+  tables = [Table { name: "intake", rows: intake }, Table { name: "customs", rows: customs }]
+  network = Network(fields, tables)
+  report = network.trace("intake")
+  for flow in report.flows { Console.print("{flow}") }
+
+  for flow in report.bypassing("customs", within: [one_of("zone", ["world"])]) {
+    Console.print("These miss customs: {flow.inputs}")
+    Console.print("One of them takes {network.run("intake", flow.inputs.example()).path}")
+  }
+}
+```
+```text
+grams is 1..=100: intake[0] -> posted
+grams is 101..=2000 and zone is world: intake[1] -> customs[0] -> posted
+grams is 2001 and zone is world: intake[1] -> customs[1] -> back to intake[1]
+grams is 2002..=30000 and zone is world: intake[1] -> customs[1] -> intake[1] -> customs[1] -> back to intake[1]
+grams is 101..=30000 and zone is home: intake, where no row matches
+These miss customs: grams is 1..=100 and zone is world
+One of them takes [intake[0]]
+```
+`intake[1]` is the row at position 1 of intake, counting from 0. demo/main.stet is a larger example.
+
+## Describing tables
+| To | Write |
+|-|-|
+| Declare a field, with every value that it can have | `Field.number(name, low, high)`, `Field.choice(name, names)` |
+| Test a number. Ranges include both ends | `between`, `at_least`, `at_most`, `among(field, numbers)` |
+| Test a choice | `one_of(field, names)` |
+| Pass the other values instead | `test.negated()` |
+| Test several ranges at once | `Test { field, values: :numbers([Range { low, high }, …]) }` |
+| Assign | `set: [("grams", :number(5)), ("zone", :name("home"))]` |
+| Act, after assigning | `then: :forward(table)`, `then: :finish(ending)` |
+
+A row matches if all of its tests pass, and the first row that matches applies. A misspelled name,
+a backward range or an assignment outside a field's values fails with a `Problem` that says where.
+
+## Asking questions
+| Call | What it returns |
+|-|-|
+| `network.trace(start, within, exceptions)` | A report on the inputs that pass the tests in `within`, apart from those that pass all of one list of tests in `exceptions`. Leave both out to trace every input. |
+| `network.run(start, input)` | One input's `path`, `outcome` and last `fields`. An input is a Map from field names to values. |
+| `report.flows` | A flow for each path that's taken, with its `inputs`, `path`, `outcome` and `rewrites`. |
+| `report.reaching(ending)`, `loops()`, `unmatched()` | The flows with that outcome. `endings()` lists the names. |
+| `report.bypassing(table, within, excused)` | The parts of flows that never enter the table. `within` says which inputs have to, and `excused` lists endings that needn't. |
+| `flow.inputs.example()`, `has(input)` | The region's least input, and whether it has a given one. |
+| `flow.inputs.within()`, `exceptions()` | The region as tests, in the form that `trace` takes. |
+
+Regions, and the tests that you give `trace` and `bypassing`, are always about the original values.
+An input loops when it's sent to a table that it has already entered with all its fields the same.
+
+## What's proved
+The package turns names into numbers, and works on those. For any tables, whenever a call returns:
+- Each starting input is in exactly one flow, and no other input is in any.
+- Running any of a flow's inputs singly gives the flow's path and outcome.
+- That path takes the first matching row of each table. It ends as a loop at the first time that a
+  table and all the fields would repeat, and at no other time.
+- No region is empty, and the example that's kept for it is one of its inputs.
+- The bypasses have every input of the report that's required to visit the table and neither does
+  nor is excused. They have no other input, and each keeps its flow's path and outcome.
+
+## What's only tested
+These are compared with a separate model that follows every input singly, on 2,000 random networks:
+- Turning named fields, tests, rows and starting sets into numbers, and turning examples, rewrites
+  and regions back into names.
+- Picking flows by their outcome, that an example is the least input, and that no path is reported
+  twice.
+
+Refusing bad tables and the wording of text are tested by examples. It isn't proved that a call
+ends, or that it never panics. Indexes that the compiler can't prove are checked as they run.
+
+## Time and memory
+The width of a range costs nothing. What counts is the number of paths, and the square of a table's
+rows and of a path's length. test/large.stet times these, here on one core of an optimized build:
+
+| Network | Flows | Time |
+|-|-:|-:|
+| One table of 10,000 address prefixes | 9,906 | 0.4 s |
+| One table with a row for each of 100 × 100 pairs | 10,000 | 1 s |
+| 3 firewalls of 2,000 rows, one after another | 44,563 | 1 s |
+| 5 tables of 200 rows that rewrite 12 fields and forward to each other | 92,768 | 4 s |
+| A loop of 4,096 hops | 1 | 0.2 s |
+
+The whole run peaks at 230 MB.
+
+The package sets no limit, and some small networks are too much for it. Thirty tables that each
+split the inputs in two have a billion paths. Deciding whether any input gets past a list of rows is
+NP-complete: 300 random rows on 40 yes-or-no fields take 3 s, and that grows exponentially with the
+fields. If you don't trust the tables, run the trace under a limit on its time and memory.
