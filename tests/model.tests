@@ -5,9 +5,11 @@ import tabletrace {
   Field, Flow, Hop, Input, Journey, Network, Range, Row, Table, Test, Value, Values,
 }
 
-const colors: List<Text> = ["red", "green", "blue"]
+const field_names: List<Text> = ["w", "x", "y", "z", "X"]
+const choice_names: List<Text> = ["red", "green", "blue", "Red", ""]
 const table_names: List<Text> = ["a", "b", "c", "d"]
-const ending_names: List<Text> = ["kept", "dropped"]
+const ending_names: List<Text> = ["kept", "dropped", "a"]  // An ending may have a table's name.
+const most_inputs = 96
 
 fn passes(test: Test, input: Input) -> Bool {
   is_listed = match (test.values, input.get(test.field)) {
@@ -45,62 +47,106 @@ fn model_journey(tables: [Table], start: Str, input: Input) -> Journey {
   }
 }
 
-// One field has negative values, and another has a gap.
-fn fields() -> List<Field> {
-  [
-    Field.number("x", -2, 1),
-    Field.choice("color", colors),
-    Field { name: "y", values: :numbers([Range { low: 0, high: 1 }, Range { low: 3, high: 4 }]) },
-  ]
-}
+// These are in order, with the least first.
+fn values_of(field: Field) -> List<Value> {
+  match field.values {
+    :names(names) => names.map(name => Value.name(name))
+    :numbers(ranges) => {
+      var numbers = Set<Int>()
+      for range in ranges {
+        for n in range.low..=range.high { numbers.add(n) }
+      }
 
-fn values_of(field: Str) -> List<Value> {
-  match field {
-    "x" => [-2, -1, 0, 1].map(n => Value.number(n))
-    "y" => [0, 1, 3, 4].map(n => Value.number(n))
-    else => colors.map(color => Value.name(color))
+      numbers.keys().sorted().map(n => Value.number(n))
+    }
   }
 }
 
-// These are in order, with the least first.
-fn all_inputs() -> List<Input> {
-  values_of("x").flat_map(x => values_of("color").flat_map(color => values_of("y")
-    .map(y => { Input.of_pairs([("x", x), ("color", color), ("y", y)]) })))
+// So are these.
+fn all_inputs(fields: [Field]) -> List<Input> {
+  var inputs: List<Input> = [Input()]
+  for field in fields {
+    inputs = inputs.flat_map(input => values_of(field).map(value => {
+      var longer = copy input
+      longer[field.name] = value
+      longer
+    }))
+  }
+
+  inputs
 }
 
 fn pick<T: Copy>(edit rng: Rng, items: [T]) -> T { items[rng.below(items.size)] }
 
-fn some_tests(edit rng: Rng) -> List<Test> {
-  List.filled_by(rng.below(4), _ => {
-    field = pick(edit rng, fields()).name
-    values: Values = if field == "color" {
-      :names(rng.sample(colors, 1 + rng.below(2)))
+// Short ranges near a number, which may overlap, leave gaps or be out of order.
+fn some_ranges(edit rng: Rng, near: Int) -> Values {
+  :numbers(List.filled_by(1 + rng.below(2), _ => {
+    low = near.saturating_add(rng.between(-2, 2))
+    Range { low, high: low.saturating_add(rng.below(3)) }
+  }))
+}
+
+// There are from none to five, and some have the least or the greatest Int.
+fn some_fields(edit rng: Rng) -> List<Field> {
+  var fields = rng.sample(field_names, pick(edit rng, [0, 1, 2, 2, 3, 3, 4, 4, 5, 5])).map(name => {
+    values: Values = if rng.chance(0.4) {
+      :names(rng.sample(choice_names, 1 + rng.below(4)))
     } else {
-      :numbers(List.filled_by(1 + rng.below(2), _ => {
-        low = rng.below(6) - if field == "x" { 3 } else { 1 }
-        Range { low, high: low + rng.below(3) }
-      }))
+      near = pick(edit rng, [0, 0, 1000, Int.min_value(), Int.max_value()])
+      some_ranges(edit rng, near)
     }
 
-    Test { field, values, is_negated: rng.chance(0.4) }
+    Field { name, values }
+  })
+
+  while all_inputs(fields).size > most_inputs { _ = fields.pop() }
+  fields
+}
+
+fn some_tests(edit rng: Rng, fields: [Field]) -> List<Test> {
+  if fields.is_empty() { return [] }
+  List.filled_by(rng.below(4), _ => {
+    field = pick(edit rng, fields)
+    values: Values = match (field.values, pick(edit rng, values_of(field))) {
+      (:names(names), _) => :names(List.filled_by(rng.below(4), _ => pick(edit rng, names)))
+      (_, :number(near)) => some_ranges(edit rng, near)
+      else => panic("a field has one kind of value")
+    }
+
+    Test { field: field.name, values, is_negated: rng.chance(0.4) }
   })
 }
 
 // Most rows forward, so that many inputs come back to a table.
-fn some_tables(edit rng: Rng) -> List<Table> {
-  table_names.map(name => Table {
+fn some_tables(edit rng: Rng, fields: [Field]) -> List<Table> {
+  names = rng.sample(table_names, 1 + rng.below(table_names.size))
+  names.map(name => Table {
     name,
     rows: List.filled_by(rng.below(7), _ => Row {
-      when: some_tests(edit rng),
-      set: rng.sample(fields(), rng.below(3))
-        .map(field => (field.name, pick(edit rng, values_of(field.name)))),
+      when: some_tests(edit rng, fields),
+      set: rng.sample(fields, min(rng.below(3), fields.size))
+        .map(field => (field.name, pick(edit rng, values_of(field)))),
       then: if rng.chance(0.8) {
-        :forward(pick(edit rng, table_names))
+        :forward(pick(edit rng, names))
       } else {
         :finish(pick(edit rng, ending_names))
       },
     }),
   })
+}
+
+data Sample { fields: List<Field>, tables: List<Table>, start: Text }
+
+fn some_sample(edit rng: Rng) -> Sample {
+  fields = some_fields(edit rng)
+  tables = some_tables(edit rng, fields)
+  Sample { fields, tables, start: pick(edit rng, tables).name }
+}
+
+// Flows come in the order of their rows, and matching nothing comes after every row. A loop's path
+// stops short of the table, so it comes before the paths that go in.
+fn place_in_order(flow: Flow) -> List<Int> {
+  flow.path.map(hop => if hop.row is some(row) { Int(row) } else { Int.max_value() })
 }
 
 // Expects the flows to have each wanted input once, with its journey, and to have no other input.
@@ -127,19 +173,21 @@ fn expect_flows(
     expect members[at].first() == flow.inputs.example()
     expect flows.count(other => other.path == flow.path) == 1
   }
+
+  expect flows.map(place_in_order).is_sorted()
 }
 
 fn expect_agreement(seed: Int) {
   var rng = random.new(seed)
-  tables = some_tables(edit rng)
-  within = if rng.chance(0.3) { some_tests(edit rng) } else { [] }
+  Sample { fields, tables, start } = some_sample(edit rng)
+  within = if rng.chance(0.3) { some_tests(edit rng, fields) } else { [] }
   exceptions =
-    List.filled_by(rng.below(3), _ => some_tests(edit rng)).filter(tests => tests.size > 1)
-  network = Network(fields(), tables)
-  journeys = all_inputs().map(input => (input, model_journey(tables, "a", input)))
-  for (input, journey) in journeys { expect network.run("a", input) == journey }
+    List.filled_by(rng.below(3), _ => some_tests(edit rng, fields)).filter(tests => tests.size > 1)
+  network = Network(fields, tables)
+  journeys = all_inputs(fields).map(input => (input, model_journey(tables, start, input)))
+  for (input, journey) in journeys { expect network.run(start, input) == journey }
 
-  report = network.trace("a", within, exceptions)
+  report = network.trace(start, within, exceptions)
   started = journeys.filter(((input, _)) => is_in(within, exceptions, input))
   expect_flows(report.flows, journeys, (input, _) => is_in(within, exceptions, input))
   expect_flows(report.loops(), started, (_, journey) => journey.outcome is :looped(_))
@@ -152,8 +200,8 @@ fn expect_agreement(seed: Int) {
     )
   }
 
-  table = pick(edit rng, table_names[1..])
-  required = some_tests(edit rng)
+  table = pick(edit rng, tables).name
+  required = some_tests(edit rng, fields)
   excused = report.endings().filter(_ => rng.chance(0.5))
   expect_flows(report.bypassing(table, required, excused), started, (input, journey) => {
     passes_all(required, input)
@@ -162,7 +210,7 @@ fn expect_agreement(seed: Int) {
   })
 
   for flow in report.flows {
-    again = network.trace("a", flow.inputs.within(), flow.inputs.exceptions())
+    again = network.trace(start, flow.inputs.within(), flow.inputs.exceptions())
     expect again.flows.map(same => same.path) == [flow.path]
   }
 }
@@ -178,13 +226,33 @@ fn comes_back(flow: Flow) -> Bool {
   Set.of(flow.path.map(hop => hop.table)).size < flow.path.size
 }
 
+fn fixed_samples() -> List<Sample> {
+  List.filled_by(2000, seed => {
+    var rng = random.new(seed)
+    some_sample(edit rng)
+  })
+}
+
+test "those networks vary in their fields, and in where they start" {
+  samples = fixed_samples()
+  for size in 0..=5 {
+    expect samples.count(sample => sample.fields.size == size) > 20
+  }
+
+  for at in 0..4 {
+    expect samples.count(sample => sample.tables.get(at)?.name == sample.start) > 20
+  }
+
+  fields = samples.flat_map(sample => sample.fields)
+  expect fields.count(field => values_of(field).size == 1) > 100
+  for end in [Int.min_value(), Int.max_value()] {
+    expect fields.count(field => values_of(field).has(:number(end))) > 100
+  }
+}
+
 test "those networks have every outcome, and inputs that come back to a table and still finish" {
-  flows = List
-    .filled_by(2000, seed => {
-      var rng = random.new(seed)
-      Network(fields(), some_tables(edit rng)).trace("a").flows
-    })
-    .flat_map(found => found)
+  flows = fixed_samples()
+    .flat_map(sample => Network(sample.fields, sample.tables).trace(sample.start).flows)
 
   expect flows.count(flow => flow.outcome is :looped(_)) > 100
   expect flows.count(flow => flow.outcome is :unmatched) > 100
