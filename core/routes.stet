@@ -2,6 +2,7 @@
 // them.
 import ./patterns { Pattern }
 import ./rewrites { Rewrites }
+import ./states
 
 pub type Action = forward(Size) | finish(Size)
 pub data Rule { when: Pattern, rewrites: Rewrites, then: Action }
@@ -87,6 +88,7 @@ pub fn Rulebook.run(self, start: Size, input: [Int]) -> (Route, List<Int>) {
   require start < @tables.size
   claim @is_route(State { table: start, fields: input }, result.0)
   claim result.1 == @after(State { table: start, fields: input }, result.0.path.size).fields
+  claim terminates
 
   spec first = State { table: start, fields: input }
   var path = List<Hop>(), table = start, fields = copy input
@@ -104,6 +106,9 @@ pub fn Rulebook.run(self, start: Size, input: [Int]) -> (Route, List<Int>) {
       }
     }
 
+    decreases states.most_states(self, input.size) - path.size
+
+    proof states.path_is_bounded(self, first, path)
     first_seen = seen.get_or_insert((table, copy fields), path.size)
     if first_seen < path.size {
       return (Route { path, outcome: :looped(first_seen) }, fields)

@@ -20,6 +20,8 @@ pub fn least_input(bounds: Bounds, excluded: [Pattern], hint: [Int] = []) -> Lis
     if result is none and bounds.includes(input) { any_matches(excluded, input) }
   }
 
+  claim terminates
+
   :found(input) = complete([], bounds, excluded, hint) else return none
   input
 }
@@ -65,6 +67,8 @@ fn complete(chosen: [Int], bounds: Bounds, threats: [Pattern], hint: [Int]) -> A
       }
     }
 
+    decreases untried.member_count()
+
     remaining = threats.filter(threat => admits(threat, field, value))
 
     // allow(deep-input): there's one level for each field.
@@ -73,7 +77,9 @@ fn complete(chosen: [Int], bounds: Bounds, threats: [Pattern], hint: [Int]) -> A
       :dead_end(sides) => {
         // If this field's value made no difference, an earlier field is to blame.
         if bounds.sides[field].is_within(sides[field]) { return :dead_end(sides[..field]) }
+        spec before = untried
         untried = untried.without(sides[field])
+        proof spans.has_fewer_members(untried, before, value)
         reason = List.filled_by(field, earlier => reason[earlier].intersection(sides[earlier]))
       }
     }

@@ -23,6 +23,40 @@ pub spec fn Spans.includes(self, value: Int) -> Bool {
   any_includes(@spans.value, value)
 }
 
+pub spec fn Spans.member_count(self) -> Int {
+  opaque
+
+  claim result >= 0
+
+  range_list(Int.min_value(), Int.max_value() + 1).count(n => @includes(n))
+}
+
+pub proof fn has_fewer_members(smaller: Spans, larger: Spans, missing: Int) {
+  require every n: Int {
+    if smaller.includes(n) { larger.includes(n) }
+  }
+
+  require larger.includes(missing) and not smaller.includes(missing)
+  claim smaller.member_count() < larger.member_count()
+
+  counts_fewer(
+    range_list(Int.min_value(), Int.max_value() + 1),
+    smaller,
+    larger,
+    missing - Int.min_value(),
+  )
+}
+
+proof fn counts_fewer(numbers: [Int], smaller: Spans, larger: Spans, at: Int) {
+  require every n in numbers {
+    if smaller.includes(n) { larger.includes(n) }
+  }
+
+  claim numbers.count(n => smaller.includes(n))
+      + Int(numbers.get(at) is some(n) and larger.includes(n) and not smaller.includes(n))
+    <= numbers.count(n => larger.includes(n))
+}
+
 // This is empty if low is above high.
 pub fn between(low: Int, high: Int) -> Spans {
   claim every n: Int { result.includes(n) == (low <= n <= high) }
