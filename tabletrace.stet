@@ -6,6 +6,8 @@
 
 pub module
 
+must terminate
+
 part descriptions, fields, networks, problems, reports
 
 import ./core/flows

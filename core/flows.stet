@@ -6,6 +6,7 @@ import ./patterns { Pattern }
 import ./regions { Part, Region }
 import ./rewrites { Rewrites }
 import ./routes { Hop, Outcome, Route, Rulebook, State }
+import ./states
 
 // The inputs that take one route, and what's been written over their fields by the end of it.
 pub data Flow { inputs: Region, route: Route, rewrites: Rewrites }
@@ -52,6 +53,27 @@ spec fn is_sound(book: Rulebook, start: Int, branch: Branch) -> Bool {
   }
 }
 
+// How many more times the branch can be split, which happens twice for each hop.
+spec fn Branch.splits_left(self, book: Rulebook) -> Int {
+  claim result >= 0
+
+  hops_left = max(states.most_states(book, book.field_count) - @path.size, 0)
+  match @stage {
+    :arriving(_) => 2 * hops_left + 2
+    :entered(_) => 2 * hops_left + 1
+    :ended(_) => 0
+  }
+}
+
+// A branch outweighs any list of branches that have fewer splits left.
+spec fn weight(splits_left: Int) -> Int {
+  opaque
+
+  claim result >= 1
+
+  if splits_left <= 0 { 1 } else { (1 << 57) * weight(splits_left - 1) }
+}
+
 // Returns a flow for each route that's taken, in the order of their rows.
 pub fn trace(book: Rulebook, start: Size, take inputs: Region) -> List<Flow> {
   require start < book.tables.size, inputs.bounds.sides.size == book.field_count
@@ -66,6 +88,8 @@ pub fn trace(book: Rulebook, start: Size, take inputs: Region) -> List<Flow> {
       if flow.inputs.includes(input) { flow.describes(book, start, input) }
     }
   }
+
+  claim terminates
 
   first = Branch { inputs, path: [], earlier: [], rewrites: Rewrites([]), stage: :arriving(start) }
   var flows = List<Flow>(), pending: List<Branch> = [first]
@@ -83,11 +107,19 @@ pub fn trace(book: Rulebook, start: Size, take inputs: Region) -> List<Flow> {
       }
     }
 
+    decreases pending.sum(next => weight(next.splits_left(book)))
+
     match branch.stage {
-      :arriving(table) =>
-        pending.append(split_by_loop(book, proof_only(start), branch, table).reversed())
-      :entered(table) =>
-        pending.append(split_by_row(book, proof_only(start), branch, table).reversed())
+      :arriving(table) => {
+        parts = split_by_loop(book, proof_only(start), branch, table)
+        proof parts_weigh_less(book, branch, parts)
+        pending.append(parts.reversed())
+      }
+      :entered(table) => {
+        parts = split_by_row(book, proof_only(start), branch, table)
+        proof parts_weigh_less(book, branch, parts)
+        pending.append(parts.reversed())
+      }
       :ended(outcome) => {
         route = Route { path: branch.path, outcome }
         flows.push(Flow { inputs: branch.inputs, route, rewrites: branch.rewrites })
@@ -112,6 +144,7 @@ fn split_by_loop(
   }
 
   claim every next in result { is_sound(book, start, next) }
+  claim every next in result { next.splits_left(book) < branch.splits_left(book) }
 
   repeats = List.filled_by(branch.path.size, at => repeating(book, branch, table, at))
   branch.inputs.split(repeats).map(part => {
@@ -132,13 +165,14 @@ fn split_by_row(
   branch: Branch,
   table: Size,
 ) -> List<Branch> {
-  proved require branch.stage == :entered(table)
+  proved require start < book.tables.size, branch.stage == :entered(table)
   proved require is_sound(book, start, branch)
   claim every input: List<Int> {
     result.count(next => next.inputs.includes(input)) == Int(branch.inputs.includes(input))
   }
 
   claim every next in result { is_sound(book, start, next) }
+  claim every next in result { next.splits_left(book) < branch.splits_left(book) }
 
   tests = book.tables[table].map(rule => branch.rewrites.originals_matching(rule.when))
   parts = branch.inputs.split(tests)
@@ -153,6 +187,10 @@ fn split_by_row(
 
   branches = parts.map(part => after_hop(book, start, branch, table, part))
   proof same_inputs(parts, branches)
+  prove every next in branches { next.path.size <= states.most_states(book, book.field_count) } by {
+    branch_is_bounded(book, start, next)
+  }
+
   branches
 }
 
@@ -172,7 +210,7 @@ fn after_hop(
     }
   }
 
-  claim result.inputs == part.inputs
+  claim result.inputs == part.inputs, result.path.size == branch.path.size + 1
   claim is_sound(book, start, result)
 
   var rewrites = branch.rewrites, stage = Stage.ended(:unmatched)
@@ -192,6 +230,34 @@ fn after_hop(
     rewrites,
     stage,
   }
+}
+
+// A branch's path is that of its example.
+proof fn branch_is_bounded(book: Rulebook, start: Size, branch: Branch) {
+  require start < book.tables.size, is_sound(book, start, branch)
+  claim branch.path.size <= states.most_states(book, book.field_count)
+
+  prove branch.inputs.includes(branch.inputs.example)
+
+  states.path_is_bounded(book, State { table: start, fields: branch.inputs.example }, branch.path)
+}
+
+proof fn parts_weigh_less(book: Rulebook, branch: Branch, parts: [Branch]) {
+  require parts.size <= 1 << 56,
+    every next in parts { next.splits_left(book) < branch.splits_left(book) }
+  claim parts.sum(next => weight(next.splits_left(book))) < weight(branch.splits_left(book))
+
+  most = branch.splits_left(book) - 1
+  prove every next in parts { weight(next.splits_left(book)) <= weight(most) } by {
+    weight_grows(next.splits_left(book), most)
+  }
+
+  sum_bounds(parts, next => weight(next.splits_left(book)), 0, weight(most))
+}
+
+proof fn weight_grows(fewer: Int, more: Int) {
+  require fewer <= more
+  claim weight(fewer) <= weight(more)
 }
 
 proof fn same_inputs(parts: [Part], branches: [Branch]) {
