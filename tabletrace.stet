@@ -8,7 +8,7 @@ pub module
 
 must terminate
 
-part descriptions, fields, networks, problems, reports
+part descriptions, fields, meanings, networks, problems, reports
 
 import ./core/flows
 import ./core/patterns { Bounds, Condition, Pattern }

@@ -1,0 +1,67 @@
+// What the caller's fields, tests and tables mean, in the caller's own names. The public calls are
+// proved against these definitions, which use none of the package's code. Nothing here is run.
+
+part of tabletrace
+
+// An Input, in a form that a proof can rewrite. `SpecMap.of(input)` makes one.
+pub type SpecInput = SpecMap<Text, Value>
+
+pub spec fn Values.includes(self, value: Value) -> Bool {
+  match self {
+    :numbers(ranges) => value is :number(n) and any range in ranges { range.low <= n <= range.high }
+    :names(names) => value is :name(name) and names.has(name)
+  }
+}
+
+// It has one of the declared values for each field, and has no other fields.
+pub spec fn is_input(fields: [Field], input: SpecInput) -> Bool {
+  opaque
+  (every field in fields {
+    input.get(field.name) is some(value) and field.values.includes(value)
+  })
+    and every name, _ in input {
+      any field in fields { field.name == name }
+    }
+}
+
+pub spec fn Test.accepts(self, value: Value) -> Bool { @values.includes(value) != @is_negated }
+
+pub spec fn passes(test: Test, input: SpecInput) -> Bool {
+  opaque
+  input.get(test.field) is some(value) and test.accepts(value)
+}
+
+pub spec fn passes_all(tests: [Test], input: SpecInput) -> Bool {
+  every test in tests { passes(test, input) }
+}
+
+// The rest of this file says what the package has to accept. It refuses everything else.
+
+pub spec fn Field.is_valid(self) -> Bool {
+  opaque
+  match @values {
+    :numbers(ranges) => ranges.size > 0 and every range in ranges { range.low <= range.high }
+    :names(names) => names.size > 0 and names.all_distinct(name => name)
+  }
+}
+
+pub spec fn are_valid_fields(fields: [Field]) -> Bool {
+  fields.all_distinct(field => field.name) and every field in fields { field.is_valid() }
+}
+
+// Whether a test may list these for a field. Only numbers may be outside the field's values.
+pub spec fn Values.suit(self, declared: Values) -> Bool {
+  opaque
+  match self {
+    :numbers(ranges) => declared is :numbers(_)
+      and every range in ranges { range.low <= range.high }
+    :names(names) => declared is :names(choices) and every name in names { choices.has(name) }
+  }
+}
+
+pub spec fn are_valid_tests(fields: [Field], tests: [Test]) -> Bool {
+  opaque
+  every test in tests {
+    any field in fields { field.name == test.field and test.values.suit(field.values) }
+  }
+}
