@@ -35,6 +35,11 @@ pub spec fn passes_all(tests: [Test], input: SpecInput) -> Bool {
   every test in tests { passes(test, input) }
 }
 
+pub spec fn rewritten(input: SpecInput, assignments: [(Text, Value)]) -> SpecInput {
+  (field, value) = assignments.last() else return input
+  rewritten(input, assignments[..assignments.size - 1]).with_entry(field, value)
+}
+
 // The rest of this file says what the package has to accept. It refuses everything else.
 
 pub spec fn Field.is_valid(self) -> Bool {
@@ -63,5 +68,37 @@ pub spec fn are_valid_tests(fields: [Field], tests: [Test]) -> Bool {
   opaque
   every test in tests {
     any field in fields { field.name == test.field and test.values.suit(field.values) }
+  }
+}
+
+pub spec fn are_valid_assignments(fields: [Field], assignments: [(Text, Value)]) -> Bool {
+  opaque
+  every (name, value) in assignments {
+    (any field in fields { field.name == name and field.values.includes(value) })
+      and every (other_name, other_value) in assignments {
+        other_name != name or other_value == value
+      }
+  }
+}
+
+pub spec fn has_table(tables: [Table], name: Str) -> Bool {
+  any table in tables { table.name == name }
+}
+
+pub spec fn has_ending(tables: [Table], name: Str) -> Bool {
+  any table in tables {
+    any row in table.rows { row.then is :finish(ending) and ending == name }
+  }
+}
+
+pub spec fn Row.is_valid(self, fields: [Field], tables: [Table]) -> Bool {
+  are_valid_tests(fields, @when)
+    and are_valid_assignments(fields, @set)
+    and if @then is :forward(next) { has_table(tables, next) }
+}
+
+pub spec fn are_valid_tables(fields: [Field], tables: [Table]) -> Bool {
+  tables.all_distinct(table => table.name) and every table in tables {
+    every row in table.rows { row.is_valid(fields, tables) }
   }
 }

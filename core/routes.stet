@@ -125,7 +125,8 @@ pub fn Rulebook.run(self, start: Size, input: [Int]) -> (Route, List<Int>) {
   }
 }
 
-fn fits(rule: Rule, field_count: Size, table_count: Size) -> Bool {
+// Whether the rule only names fields and tables that exist.
+pub fn fits(rule: Rule, field_count: Size, table_count: Size) -> Bool {
   if rule.then is :forward(table) and table >= table_count { return false }
   rule.when.fits(field_count)
 }
