@@ -40,6 +40,59 @@ pub spec fn rewritten(input: SpecInput, assignments: [(Text, Value)]) -> SpecInp
   rewritten(input, assignments[..assignments.size - 1]).with_entry(field, value)
 }
 
+// The table that an input has been sent to, and what its fields are now.
+pub spec data Visit { table: Text, fields: SpecInput }
+
+pub spec fn rows_of(tables: [Table], name: Str) -> [Row] {
+  opaque
+  if tables.find_where(table => table.name == name) is some(at) { tables[at].rows } else { [] }
+}
+
+pub spec fn Visit.first_match(self, tables: [Table]) -> Int? {
+  rows_of(tables, @table).find_where(row => passes_all(row.when, @fields))
+}
+
+pub spec fn Visit.row(self, tables: [Table]) -> Row? {
+  rows_of(tables, @table).get(try @first_match(tables))
+}
+
+pub spec fn Visit.action(self, tables: [Table]) -> Action? { @row(tables)?.then }
+
+pub spec fn Visit.next(self, tables: [Table]) -> Visit {
+  row = @row(tables) else return self
+  Visit {
+    table: if row.then is :forward(next) { next } else { @table },
+    fields: rewritten(@fields, row.set),
+  }
+}
+
+pub spec fn Visit.after(self, tables: [Table], hops: Int) -> Visit {
+  if hops <= 0 { self } else { @after(tables, hops - 1).next(tables) }
+}
+
+// Each hop takes the first row that matches, was forwarded by the hop before, and repeats no visit.
+pub spec fn Visit.takes_path(self, tables: [Table], path: [Hop]) -> Bool {
+  every at, hop in path {
+    hop.table == @after(tables, at).table
+      and hop.row == @after(tables, at).first_match(tables)
+      and (at == 0 or @after(tables, at - 1).action(tables) is some(:forward(_)))
+      and every earlier in 0..at { @after(tables, earlier) != @after(tables, at) }
+  }
+}
+
+// Whether an input that starts with this visit takes the path, and then has the outcome.
+pub spec fn Visit.leads_to(self, tables: [Table], path: [Hop], outcome: Outcome) -> Bool {
+  opaque
+  last_action = @after(tables, path.size - 1).action(tables)
+  path.size > 0 and @takes_path(tables, path) and match outcome {
+    :finished(ending) => last_action is some(:finish(reached)) and reached == ending
+    :unmatched => last_action is none
+    :looped(at) => last_action is some(:forward(_))
+      and at < path.size
+      and @after(tables, at) == @after(tables, path.size)
+  }
+}
+
 // The rest of this file says what the package has to accept. It refuses everything else.
 
 pub spec fn Field.is_valid(self) -> Bool {

@@ -38,6 +38,10 @@ pub type Network {
 
 pub spec fn Network.declared_fields(self) -> [Field] { @schema.declared }
 
+pub spec fn Network.is_valid(self, visit: Visit) -> Bool {
+  has_table(@declared_tables, visit.table) and is_input(@declared_fields(), visit.fields)
+}
+
 spec fn Names.are_tables_of(self, tables: [Table]) -> Bool {
   @list.size == tables.size and every at, table in tables { @list[at] == table.name }
 }
@@ -100,12 +104,31 @@ pub fn Network.new(fields: [Field], tables: [Table]) -> Network fails Problem {
 
 // Follows one input from the table named `start`.
 pub fn Network.run(self, start: Str, input: Input) -> Journey fails Problem {
+  spec first = Visit { table: start, fields: SpecMap.of(input) }
+  claim succeeds == @is_valid(first)
+  claim if succeeds {
+    first.leads_to(@declared_tables, result.path, result.outcome)
+      and SpecMap.of(result.fields) == first.after(@declared_tables, result.path.size).fields
+  }
+
   (route, fields) = @book.run(table_position(@tables, start), @schema.encode(input))
-  Journey {
+  proof visits_agree(self, first, route.path.size)
+  journey = Journey {
     path: @named_path(route.path),
     outcome: @named_outcome(route.outcome),
     fields: @schema.decode(fields),
   }
+
+  proof {
+    routes_agree(self, first, route, journey.path, journey.outcome)
+    codes_are_unique(
+      @schema.value,
+      SpecMap.of(journey.fields),
+      first.after(@declared_tables, route.path.size).fields,
+    )
+  }
+
+  journey
 }
 
 fn table_names(tables: [Table]) -> Names {

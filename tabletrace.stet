@@ -8,11 +8,11 @@ pub module
 
 must terminate
 
-part descriptions, fields, meanings, networks, problems, reports
+part descriptions, fields, meanings, networks, problems, proofs/agreement, reports
 
 import ./core/flows
 import ./core/patterns { Bounds, Condition, Pattern }
 import ./core/regions
 import ./core/rewrites { Rewrites }
-import ./core/routes { Rule, Rulebook }
+import ./core/routes { Rule, Rulebook, State }
 import ./core/spans { Span, Spans }

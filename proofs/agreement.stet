@@ -1,0 +1,116 @@
+// Proves that following the numbered rules of core/ is the same as following the caller's tables.
+
+part of tabletrace
+
+// The numbers that stand for a visit.
+spec fn Network.state_of(self, visit: Visit) -> State {
+  State { table: @tables.positions.get(visit.table) else 0, fields: @schema.codes_of(visit.fields) }
+}
+
+// The rulebook picks the same row as the tables do, and takes the same action.
+spec fn Network.acts_alike(self, visit: Visit) -> Bool {
+  state = @state_of(visit)
+  action = visit.action(@declared_tables)
+  @tables.list.get(state.table) == visit.table
+    and @book.row_for(state) == visit.first_match(@declared_tables)
+    and match @book.action_for(state) {
+      none => action is none
+      some(:forward(_)) => action is some(:forward(_))
+      some(:finish(ending)) => action is some(:finish(name)) and @endings.list.get(ending) == name
+    }
+}
+
+proof fn codes_are_unique(schema: Schema, a: SpecInput, b: SpecInput) {
+  require is_input(schema.declared, a), is_input(schema.declared, b)
+  claim (schema.codes_of(a) == schema.codes_of(b)) == (a == b)
+}
+
+proof fn hop_agrees(network: Network, visit: Visit) {
+  spec tables = network.declared_tables
+
+  require network.is_valid(visit)
+
+  claim network.acts_alike(visit)
+  claim network.is_valid(visit.next(tables))
+  claim network.state_of(visit.next(tables)) == network.book.step(network.state_of(visit))
+
+  state = network.state_of(visit)
+  rows = tables[state.table].rows
+  rules = network.book.tables[state.table]
+  prove rows_of(tables, visit.table) == rows
+  prove are_rules_for(rows, rules, network.schema.value, network.tables, network.endings)
+  prove rules.size == rows.size
+  prove every at, row in rows {
+    rules[at].when.includes(state.fields) == passes_all(row.when, visit.fields)
+  }
+
+  prove network.book.row_for(state) == visit.first_match(tables)
+}
+
+proof fn visits_agree(network: Network, first: Visit, hops: Int) {
+  spec visit = first.after(network.declared_tables, hops)
+
+  require network.is_valid(first)
+
+  claim network.is_valid(visit) and network.acts_alike(visit)
+  claim network.state_of(visit) == network.book.after(network.state_of(first), hops)
+
+  if hops > 0 {
+    visits_agree(network, first, hops - 1)
+    hop_agrees(network, first.after(network.declared_tables, hops - 1))
+  }
+
+  hop_agrees(network, visit)
+}
+
+proof fn repeats_agree(network: Network, first: Visit, earlier: Int, later: Int) {
+  spec tables = network.declared_tables
+  spec state = network.state_of(first)
+
+  require network.is_valid(first)
+
+  claim (first.after(tables, earlier) == first.after(tables, later))
+    == (network.book.after(state, earlier) == network.book.after(state, later))
+
+  visits_agree(network, first, earlier)
+  visits_agree(network, first, later)
+  codes_are_unique(
+    network.schema.value,
+    first.after(tables, earlier).fields,
+    first.after(tables, later).fields,
+  )
+}
+
+proof fn routes_agree(
+  network: Network,
+  first: Visit,
+  route: routes.Route,
+  path: [Hop],
+  outcome: Outcome,
+) {
+  spec tables = network.declared_tables
+
+  require network.is_valid(first), network.book.is_route(network.state_of(first), route)
+  require network.is_named(route, path, outcome)
+
+  claim first.leads_to(tables, path, outcome)
+
+  prove every at, hop in path {
+    hop.table == first.after(tables, at).table
+      and hop.row == first.after(tables, at).first_match(tables)
+      and (at == 0 or first.after(tables, at - 1).action(tables) is some(:forward(_)))
+  } by {
+    visits_agree(network, first, at)
+    visits_agree(network, first, at - 1)
+  }
+
+  prove every at in 0..path.size, earlier in 0..at {
+    first.after(tables, earlier) != first.after(tables, at)
+  } by {
+    repeats_agree(network, first, earlier, at)
+  }
+
+  prove first.takes_path(tables, path)
+  visits_agree(network, first, path.size - 1)
+  if outcome is :looped(at) { repeats_agree(network, first, at, path.size) }
+}
