@@ -308,7 +308,11 @@ fn Schema.pattern(self, tests: [Test]) -> Pattern {
   Pattern(passing.map((field, values) => Condition { field, values }))
 }
 
-fn Schema.everything(self) -> Bounds { Bounds { sides: @columns.map(column => column.domain) } }
+fn Schema.everything(self) -> Bounds {
+  claim every codes: List<Int> { result.includes(codes) == @can_decode(codes) }
+
+  Bounds { sides: @columns.map(column => column.domain) }
+}
 
 Value is Shown {
   fn text(self) -> Text {

@@ -35,6 +35,11 @@ pub spec fn passes_all(tests: [Test], input: SpecInput) -> Bool {
   every test in tests { passes(test, input) }
 }
 
+// Whether the input passes all of `within`, and doesn't pass all the tests of any exception.
+pub spec fn is_selected(within: [Test], exceptions: [List<Test>], input: SpecInput) -> Bool {
+  passes_all(within, input) and every tests in exceptions { not passes_all(tests, input) }
+}
+
 pub spec fn rewritten(input: SpecInput, assignments: [(Text, Value)]) -> SpecInput {
   (field, value) = assignments.last() else return input
   rewritten(input, assignments[..assignments.size - 1]).with_entry(field, value)
@@ -122,6 +127,10 @@ pub spec fn are_valid_tests(fields: [Field], tests: [Test]) -> Bool {
   every test in tests {
     any field in fields { field.name == test.field and test.values.suit(field.values) }
   }
+}
+
+pub spec fn is_valid_selection(fields: [Field], within: [Test], exceptions: [List<Test>]) -> Bool {
+  are_valid_tests(fields, within) and every tests in exceptions { are_valid_tests(fields, tests) }
 }
 
 pub spec fn are_valid_assignments(fields: [Field], assignments: [(Text, Value)]) -> Bool {

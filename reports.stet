@@ -4,10 +4,29 @@ part of tabletrace
 
 // A set of inputs, as they were before any table rewrote them. It's never empty.
 pub type Region { schema: Frozen<Schema>, members: regions.Region }
+  claim every codes: List<Int> {
+    if @members.includes(codes) { @schema.can_decode(codes) }
+  }
+
+pub spec fn Region.declared_fields(self) -> [Field] { @schema.declared }
+
+pub spec fn Region.includes(self, input: SpecInput) -> Bool {
+  is_input(@declared_fields(), input) and @members.includes(@schema.codes_of(input))
+}
 
 // Inputs that all take the same path to the same outcome. `rewrites` has the last value that was
 // written to each field, and the other fields end as they began.
 pub data Flow { inputs: Region, path: List<Hop>, outcome: Outcome, rewrites: Map<Text, Value> }
+
+// The flow has the path and outcome that this first visit leads to, and the fields that it ends
+// with.
+pub spec fn Flow.describes(self, tables: [Table], first: Visit) -> Bool {
+  opaque
+  first.leads_to(tables, @path, @outcome) and every field: Text {
+    first.after(tables, @path.size).fields.get(field)
+      == (@rewrites.get(field) else first.fields.get(field))
+  }
+}
 
 // Each input of the starting set is in exactly one of the flows.
 pub type Report {
@@ -21,20 +40,35 @@ pub type Report {
 // tests in `within`, apart from those that pass all the tests of one of the exceptions.
 pub fn Network.trace(self, start: Str, within: [Test] = [], exceptions: [List<Test>] = []) -> Report
     fails Problem {
+  spec fields = @declared_fields()
+  claim succeeds
+    == (has_table(@declared_tables, start) and is_valid_selection(fields, within, exceptions))
+
   // Each starting input is in exactly one flow, and no other input is in any.
-  claim if succeeds and @schema.region(within, exceptions) returns starting {
-    every codes: List<Int> {
-      result.flows.count(flow => flow.inputs.members.includes(codes))
-        == Int(starting is some(region) and region.includes(codes))
+  claim if succeeds {
+    every input: SpecInput {
+      result.flows.count(flow => flow.inputs.includes(input))
+        == Int(is_input(fields, input) and is_selected(within, exceptions, input))
     }
   }
 
-  // Running any of a flow's inputs singly gives the flow's path and outcome.
+  // A flow says what the tables do to each of its inputs.
+  claim if succeeds {
+    every flow in result.flows {
+      every input: SpecInput {
+        if flow.inputs.includes(input) {
+          flow.describes(@declared_tables, Visit { table: start, fields: input })
+        }
+      }
+    }
+  }
+
+  // Running any of a flow's inputs singly succeeds, and gives the flow's path and outcome.
   claim if succeeds {
     every flow in result.flows {
       every input: Input {
-        if flow.inputs.has(input) returns true and @run(start, input) returns journey {
-          journey.path == flow.path and journey.outcome == flow.outcome
+        if flow.inputs.has(input) returns true {
+          @run(start, input).path == flow.path and @run(start, input).outcome == flow.outcome
         }
       }
     }
@@ -45,13 +79,18 @@ pub fn Network.trace(self, start: Str, within: [Test] = [], exceptions: [List<Te
   if @schema.region(within, exceptions) is some(region) {
     found = flows.trace(@book, first, region)
     for at, flow in found {
-      invariant every codes: List<Int> {
-        named.count(done => done.inputs.members.includes(codes))
-          == found[..at].count(done => done.inputs.includes(codes))
+      invariant every done in named { identical(done.inputs.schema, @schema) }
+      invariant every input: SpecInput {
+        named.count(done => done.inputs.includes(input))
+          == if is_input(fields, input) {
+            found[..at].count(done => done.inputs.includes(@schema.codes_of(input)))
+          } else {
+            0
+          }
       }
 
       proof flows.route_is_shared(@book, first, flow)
-      named.push(@named_flow(flow))
+      named.push(@named_flow(proof_only(start), flow))
     }
   }
 
@@ -59,6 +98,18 @@ pub fn Network.trace(self, start: Str, within: [Test] = [], exceptions: [List<Te
 }
 
 fn Schema.region(self, within: [Test], exceptions: [List<Test>]) -> regions.Region? {
+  claim succeeds == is_valid_selection(@declared, within, exceptions)
+  claim every input: SpecInput {
+    if succeeds and is_input(@declared, input) {
+      (result is some(region) and region.includes(@codes_of(input)))
+        == is_selected(within, exceptions, input)
+    }
+  }
+
+  claim every codes: List<Int> {
+    if succeeds and result is some(region) and region.includes(codes) { @can_decode(codes) }
+  }
+
   var bounds = @everything()
   bounds.narrow(@pattern(within))
   regions.Region.of(bounds, exceptions.map(tests => @pattern(tests)))
@@ -123,24 +174,79 @@ spec fn is_part_of(part: Flow, whole: Flow) -> Bool {
   }
 }
 
-pub fn Region.has(self, input: Input) -> Bool fails Problem { @members.has(@schema.encode(input)) }
+pub fn Region.has(self, input: Input) -> Bool fails Problem {
+  claim succeeds == is_input(@declared_fields(), SpecMap.of(input))
+  claim if succeeds { result == @includes(SpecMap.of(input)) }
+
+  @members.has(@schema.encode(input))
+}
 
 // The region's least input, comparing fields and choices in the order that they were declared.
-pub fn Region.example(self) -> Input { @schema.decode(@members.example) }
+pub fn Region.example(self) -> Input {
+  claim @includes(SpecMap.of(result))
 
-fn Network.named_flow(self, flow: flows.Flow) -> Flow {
+  @schema.decode(@members.example)
+}
+
+fn Network.named_flow(self, start: ProofOnly<Text>, flow: flows.Flow) -> Flow {
+  proved require @tables.positions.get(start) is some(first) and every codes: List<Int> {
+    if flow.inputs.includes(codes) {
+      @schema.can_decode(codes) and flow.describes(@book, first, codes)
+    }
+  }
+
   claim result.inputs.members == flow.inputs and identical(result.inputs.schema, @schema)
   claim @is_named(flow.route, result.path, result.outcome)
-
-  var rewrites = Map<Text, Value>()
-  for field, column in @schema.columns {
-    if flow.rewrites.get(field) is some(code) { rewrites[column.field] = column.decode(code) }
+  claim every input: SpecInput {
+    if result.inputs.includes(input) {
+      result.describes(@declared_tables, Visit { table: start, fields: input })
+    }
+  } by {
+    routes_agree(
+      self,
+      Visit { table: start, fields: input },
+      flow.route,
+      result.path,
+      result.outcome,
+    )
+    visits_agree(self, Visit { table: start, fields: input }, result.path.size)
   }
 
   Flow {
     inputs: Region { schema: @schema, members: flow.inputs },
     path: @named_path(flow.route.path),
     outcome: @named_outcome(flow.route.outcome),
-    rewrites,
+    rewrites: @schema.named_rewrites(flow.rewrites),
   }
+}
+
+fn Schema.named_rewrites(self, rewrites: Rewrites) -> Map<Text, Value> {
+  claim every before: SpecInput, after: SpecInput {
+    if is_input(@declared, before)
+        and is_input(@declared, after)
+        and @codes_of(after) == rewrites.applied(@codes_of(before)) {
+      every field: Text {
+        after.get(field) == (result.get(field) else before.get(field))
+      }
+    }
+  }
+
+  var named = Map<Text, Value>()
+  for field, column in @columns {
+    invariant every name, _ in named { @fields.positions.get(name) is some(at) and at < field }
+    invariant every done in 0..field {
+      if rewrites.get(done) is some(code) {
+        named.get(@columns[done].field) is some(value)
+          and if @columns[done].domain.includes(code) {
+            @columns[done].declared.includes(value) and @columns[done].code_of(value) == code
+          }
+      } else {
+        not named.has(@columns[done].field)
+      }
+    }
+
+    if rewrites.get(field) is some(code) { named[column.field] = column.decode(code) }
+  }
+
+  named
 }
