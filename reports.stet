@@ -31,10 +31,18 @@ pub spec fn Flow.describes(self, tables: [Table], first: Visit) -> Bool {
 // Each input of the starting set is in exactly one of the flows.
 pub type Report {
   pub readonly flows: List<Flow>,
+  pub readonly declared_tables: ProofOnly<List<Table>>,
   schema: Frozen<Schema>,
   tables: Names,
   endings: Names,
 }
+  claim @tables.are_tables_of(@declared_tables) and @endings.are_endings_of(@declared_tables)
+  claim every flow in @flows { identical(flow.inputs.schema, @schema) }
+  claim every flow in @flows {
+    if flow.outcome is :finished(ending) { @endings.list.has(ending) }
+  }
+
+pub spec fn Report.declared_fields(self) -> [Field] { @schema.declared }
 
 // Follows a set of inputs from the table named `start`. The set has every input that passes all the
 // tests in `within`, apart from those that pass all the tests of one of the exceptions.
@@ -43,6 +51,10 @@ pub fn Network.trace(self, start: Str, within: [Test] = [], exceptions: [List<Te
   spec fields = @declared_fields()
   claim succeeds
     == (has_table(@declared_tables, start) and is_valid_selection(fields, within, exceptions))
+
+  claim if succeeds {
+    result.declared_fields() == fields and result.declared_tables == @declared_tables
+  }
 
   // Each starting input is in exactly one flow, and no other input is in any.
   claim if succeeds {
@@ -94,7 +106,13 @@ pub fn Network.trace(self, start: Str, within: [Test] = [], exceptions: [List<Te
     }
   }
 
-  Report { flows: named, schema: @schema, tables: @tables, endings: @endings }
+  Report {
+    flows: named,
+    declared_tables: @declared_tables,
+    schema: @schema,
+    tables: @tables,
+    endings: @endings,
+  }
 }
 
 fn Schema.region(self, within: [Test], exceptions: [List<Test>]) -> regions.Region? {
@@ -116,44 +134,88 @@ fn Schema.region(self, within: [Test], exceptions: [List<Test>]) -> regions.Regi
 }
 
 // The name of every ending that a row has, whether or not any input reaches it.
-pub fn Report.endings(self) -> [Text] { @endings.list }
+pub fn Report.endings(self) -> [Text] {
+  claim every name: Text { result.has(name) == has_ending(@declared_tables, name) }
+  claim result.all_distinct(name => name)
+
+  @endings.list
+}
 
 // Fails if no row has this ending, so that a misspelled one doesn't look unreachable.
 pub fn Report.reaching(self, ending: Str) -> List<Flow> fails Problem {
+  claim succeeds == has_ending(@declared_tables, ending)
+  claim if succeeds {
+    result == @flows.filter(flow => flow.outcome == :finished(ending))
+  }
+
   _ = ending_position(@endings, ending)
   @flows.filter(flow => flow.outcome is :finished(name) and name == ending)
 }
 
-pub fn Report.loops(self) -> List<Flow> { @flows.filter(flow => flow.outcome is :looped(_)) }
-pub fn Report.unmatched(self) -> List<Flow> { @flows.filter(flow => flow.outcome is :unmatched) }
+pub fn Report.loops(self) -> List<Flow> {
+  claim result == @flows.filter(flow => flow.outcome is :looped(_))
+
+  @flows.filter(flow => flow.outcome is :looped(_))
+}
+
+pub fn Report.unmatched(self) -> List<Flow> {
+  claim result == @flows.filter(flow => flow.outcome == :unmatched)
+
+  @flows.filter(flow => flow.outcome is :unmatched)
+}
+
+// A caller who asks for the loops, the unmatched flows and each listed ending misses no flow.
+pub proof fn no_flow_is_overlooked(report: Report) {
+  claim every flow in report.flows {
+    match flow.outcome {
+      :finished(ending) => report.endings().has(ending) and report.reaching(ending).has(flow)
+      :unmatched => report.unmatched().has(flow)
+      :looped(_) => report.loops().has(flow)
+    }
+  }
+}
 
 // The inputs that are required to visit the table, and never enter it. The requirement is on those
 // whose original values pass all the tests in `within`, unless they finish with an excused ending.
 // Looping or matching nothing is no excuse.
 pub fn Report.bypassing(self, table: Str, within: [Test] = [], excused: [Text] = []) -> List<Flow>
     fails Problem {
-  _ = table_position(@tables, table)
-  for ending in excused { _ = ending_position(@endings, ending) }
-  bypasses(@flows, table, @schema.pattern(within), excused)
-}
+  claim succeeds
+    == (has_table(@declared_tables, table)
+      and are_valid_tests(@declared_fields(), within)
+      and every ending in excused { has_ending(@declared_tables, ending) })
 
-fn bypasses(traced: [Flow], table: Str, required: Pattern, excused: [Text]) -> List<Flow> {
   // Every input that bypasses the table is reported, as often as it's in the traced flows.
-  claim every input: List<Int> {
-    result.count(flow => flow.inputs.members.includes(input)) == traced.count(
-      flow => flow.inputs.members.includes(input)
-        and required.includes(input)
-        and is_bypass(flow, table, excused)
-    )
+  claim if succeeds {
+    every input: SpecInput {
+      result.count(flow => flow.inputs.includes(input)) == @flows.count(
+        flow => flow.inputs.includes(input)
+          and passes_all(within, input)
+          and is_bypass(flow, table, excused)
+      )
+    }
   }
 
   // No input is accused that visited the table, or with a path that it didn't take.
-  claim every bypass in result {
-    is_bypass(bypass, table, excused) and any flow in traced { is_part_of(bypass, flow) }
+  claim if succeeds {
+    every bypass in result {
+      is_bypass(bypass, table, excused) and any flow in @flows { is_part_of(bypass, flow) }
+    }
   }
 
+  _ = table_position(@tables, table)
+  for ending in excused { _ = ending_position(@endings, ending) }
+  required = @schema.pattern(within)
   var found = List<Flow>()
-  for flow in traced {
+  for at, flow in @flows {
+    invariant every input: SpecInput {
+      found.count(done => done.inputs.includes(input)) == @flows[..at].count(
+        done => done.inputs.includes(input)
+          and passes_all(within, input)
+          and is_bypass(done, table, excused)
+      )
+    }
+
     if flow.path.any(hop => hop.table == table) { continue }
     if flow.outcome is :finished(ending) and excused.has(ending) { continue }
     members = flow.inputs.members.within(required) else continue
@@ -169,9 +231,12 @@ spec fn is_bypass(flow: Flow, table: Str, excused: [Text]) -> Bool {
 }
 
 spec fn is_part_of(part: Flow, whole: Flow) -> Bool {
-  part.path == whole.path and part.outcome == whole.outcome and every input: List<Int> {
-    if part.inputs.members.includes(input) { whole.inputs.members.includes(input) }
-  }
+  part.path == whole.path
+    and part.outcome == whole.outcome
+    and part.rewrites == whole.rewrites
+    and every input: SpecInput {
+      if part.inputs.includes(input) { whole.inputs.includes(input) }
+    }
 }
 
 pub fn Region.has(self, input: Input) -> Bool fails Problem {
