@@ -5,10 +5,26 @@ part of tabletrace
 // The tests that all of the region's inputs pass. A field that has no test may have any value.
 // Tracing with these and the region's exceptions follows just this region.
 pub fn Region.within(self) -> List<Test> {
+  claim are_valid_tests(@declared_fields(), result)
+  claim every input: SpecInput {
+    if is_input(@declared_fields(), input) {
+      passes_all(result, input) == @members.bounds.includes(@schema.codes_of(input))
+    }
+  }
+
   var tests = List<Test>()
   for field, column in @schema.columns {
+    invariant are_valid_tests(@declared_fields(), tests)
+    invariant every input: SpecInput {
+      if is_input(@declared_fields(), input) {
+        passes_all(tests, input) == every done in 0..field {
+          @members.bounds.sides[done].includes(@schema.codes_of(input)[done])
+        }
+      }
+    }
+
     side = @members.bounds.sides[field]
-    if not column.domain.is_within(side) { tests.push(column.test_for(side)) }
+    if not column.domain.is_within(side) { tests.push(@schema.test_for(field, side)) }
   }
 
   tests
@@ -16,25 +32,79 @@ pub fn Region.within(self) -> List<Test> {
 
 // An input that passes all the tests of one of these lists isn't in the region.
 pub fn Region.exceptions(self) -> List<List<Test>> {
-  @members.exceptions.map(exception => {
-    exception.conditions
-      .filter(condition => not @members.bounds.implies(condition))
-      .map(condition => @schema.columns[condition.field].test_for(condition.values))
-  })
+  // Together with `within`, these select exactly the region, and a trace accepts them.
+  claim is_valid_selection(@declared_fields(), @within(), result)
+  claim every input: SpecInput {
+    if is_input(@declared_fields(), input) {
+      is_selected(@within(), result, input) == @includes(input)
+    }
+  }
+
+  @members.exceptions.map(exception => @tests_for(exception))
+}
+
+// Leaves out the tests that every input within the region's bounds passes.
+fn Region.tests_for(self, exception: Pattern) -> List<Test> {
+  claim are_valid_tests(@declared_fields(), result)
+  claim every input: SpecInput {
+    if is_input(@declared_fields(), input) and @members.bounds.includes(@schema.codes_of(input)) {
+      passes_all(result, input) == exception.includes(@schema.codes_of(input))
+    }
+  }
+
+  exception.conditions
+    .filter(condition => not @members.bounds.implies(condition))
+    .map(condition => @schema.test_for(condition.field, condition.values))
+}
+
+fn Schema.test_for(self, field: Size, passing: Spans) -> Test {
+  require field < @columns.size
+  claim result.field == @declared[field].name and result.values.suit(@declared[field].values)
+  claim every input: SpecInput {
+    if is_input(@declared, input) {
+      passes(result, input) == passing.includes(@codes_of(input)[field])
+    }
+  }
+
+  @columns[field].test_for(passing)
 }
 
 // Lists the values that pass or those that don't, whichever is shorter.
 fn Column.test_for(self, passing: Spans) -> Test {
-  listed = @values_of(passing)
+  claim result.field == @field and result.values.suit(@declared)
+  claim every value: Value {
+    if @declared.includes(value) { result.accepts(value) == passing.includes(@code_of(value)) }
+  }
+
+  listed = @values_of(@domain.intersection(passing))
   others = @values_of(@domain.without(passing))
   is_negated = others.item_count() < listed.item_count()
   Test { field: @field, values: if is_negated { others } else { listed }, is_negated }
 }
 
 fn Column.values_of(self, codes: Spans) -> Values {
+  proved require every code: Int {
+    if codes.includes(code) { @domain.includes(code) }
+  }
+
+  claim result.suit(@declared)
+  claim every value: Value {
+    if @declared.includes(value) { result.includes(value) == codes.includes(@code_of(value)) }
+  }
+
   if not @is_choice() { return :numbers(codes.spans.value) }
   var names = List<Text>()
-  for span in codes.spans.value { names.extend(@names.list[span.low..span.high + 1]) }
+  for at, span in codes.spans.value {
+    invariant every name: Text {
+      names.has(name)
+        == (@names.positions.get(name) is some(code)
+          and spans.any_includes(codes.spans[..at], code))
+    }
+
+    prove codes.includes(span.low) and codes.includes(span.high)
+    names.extend(@names.list[span.low..span.high + 1])
+  }
+
   :names(names)
 }
 

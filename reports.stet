@@ -4,6 +4,7 @@ part of tabletrace
 
 // A set of inputs, as they were before any table rewrote them. It's never empty.
 pub type Region { schema: Frozen<Schema>, members: regions.Region }
+  claim @members.bounds.sides.size == @schema.columns.size
   claim every codes: List<Int> {
     if @members.includes(codes) { @schema.can_decode(codes) }
   }
