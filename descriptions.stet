@@ -152,7 +152,9 @@ Flow is Shown {
     outcome = match @outcome {
       :finished(ending) => " -> {ending}"
       :unmatched => ", where no row matches"
-      :looped(at) => " -> back to {@path[at]}"
+      :looped(at) if at < @path.size => " -> back to {@path[at]}"
+      // A flow's fields are public, so a caller may have shortened its path.
+      :looped(at) => " -> back to hop {at}"
     }
 
     "{@inputs}: {@path.map(hop => "{hop}").join(" -> ")}{outcome}"

@@ -14,6 +14,12 @@ test "a flow reads as its inputs, its path and its outcome" {
   ]
 }
 
+test "a loop can still be printed after its caller has shortened the path" {
+  flow = depot().trace("intake", within: [at_most("grams", 49)]).loops()[0]
+  expect "{Flow { ..flow, path: flow.path[..1] }}"
+    == "grams is 1..=49 and zone is eu: intake[2] -> back to hop 2"
+}
+
 test "a region is described by the shorter list" {
   (test, text) = each(
     (at_least("grams", 0), "any input"),
