@@ -45,6 +45,7 @@ pub fn Region.exceptions(self) -> List<List<Test>> {
 
 // Leaves out the tests that every input within the region's bounds passes.
 fn Region.tests_for(self, exception: Pattern) -> List<Test> {
+  proved require exception.fits(@schema.columns.size)
   claim are_valid_tests(@declared_fields(), result)
   claim every input: SpecInput {
     if is_input(@declared_fields(), input) and @members.bounds.includes(@schema.codes_of(input)) {
@@ -52,13 +53,25 @@ fn Region.tests_for(self, exception: Pattern) -> List<Test> {
     }
   }
 
-  exception.conditions
-    .filter(condition => not @members.bounds.implies(condition))
-    .map(condition => @schema.test_for(condition.field, condition.values))
+  var tests = List<Test>()
+  for at, condition in exception.conditions.value {
+    invariant are_valid_tests(@declared_fields(), tests)
+    invariant every input: SpecInput {
+      if is_input(@declared_fields(), input) and @members.bounds.includes(@schema.codes_of(input)) {
+        passes_all(tests, input)
+          == every done in exception.conditions[..at] { done.includes(@schema.codes_of(input)) }
+      }
+    }
+
+    if @members.bounds.implies(condition) { continue }
+    tests.push(@schema.test_for(condition.field, condition.values))
+  }
+
+  tests
 }
 
 fn Schema.test_for(self, field: Size, passing: Spans) -> Test {
-  require field < @columns.size
+  proved require field < @columns.size
   claim result.field == @declared[field].name and result.values.suit(@declared[field].values)
   claim every input: SpecInput {
     if is_input(@declared, input) {

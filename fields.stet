@@ -116,6 +116,13 @@ spec fn Schema.can_decode(self, codes: [Int]) -> Bool {
   codes.size == @columns.size and every at, column in @columns { column.domain.includes(codes[at]) }
 }
 
+spec fn Schema.can_decode_constants(self, rewrites: Rewrites) -> Bool {
+  opaque
+  every at, column in @columns {
+    if rewrites.get(at) is some(code) { column.domain.includes(code) }
+  }
+}
+
 // The pattern matches just the inputs that pass the tests.
 spec fn Schema.is_pattern_for(self, tests: [Test], pattern: Pattern) -> Bool {
   opaque
@@ -185,7 +192,8 @@ fn Column.encode(self, value: Value) -> Int {
 }
 
 fn Column.decode(self, code: Int) -> Value {
-  claim if @domain.includes(code) { @declared.includes(result) and @code_of(result) == code }
+  proved require @domain.includes(code)
+  claim @declared.includes(result) and @code_of(result) == code
 
   if @is_choice() { :name(@names.list[code]) } else { :number(code) }
 }
@@ -251,19 +259,16 @@ fn Schema.encode(self, input: Input) -> List<Int> {
 }
 
 fn Schema.decode(self, codes: [Int]) -> Input {
-  claim if @can_decode(codes) {
-    is_input(@declared, SpecMap.of(result)) and @codes_of(SpecMap.of(result)) == codes
-  }
+  proved require @can_decode(codes)
+  claim is_input(@declared, SpecMap.of(result)) and @codes_of(SpecMap.of(result)) == codes
 
   var input = Input()
   for at, column in @columns {
     invariant every name, _ in input { @fields.positions.has(name) }
     invariant every done in 0..at {
-      if @can_decode(codes) {
-        input.get(@columns[done].field) is some(value)
-          and @columns[done].declared.includes(value)
-          and @columns[done].code_of(value) == codes[done]
-      }
+      input.get(@columns[done].field) is some(value)
+        and @columns[done].declared.includes(value)
+        and @columns[done].code_of(value) == codes[done]
     }
 
     input[column.field] = column.decode(codes[at])

@@ -67,6 +67,7 @@ spec fn are_rules_for(
 spec fn is_rule_for(row: Row, rule: Rule, schema: Schema, tables: Names, endings: Names) -> Bool {
   schema.is_pattern_for(row.when, rule.when)
     and schema.are_rewrites_for(row.set, rule.rewrites)
+    and schema.can_decode_constants(rule.rewrites)
     and match rule.then {
       :forward(table) => row.then is :forward(name) and tables.list.get(table) == name
       :finish(ending) => row.then is :finish(name) and endings.list.get(ending) == name
@@ -93,12 +94,15 @@ pub fn Network.new(fields: [Field], tables: [Table]) -> Network fails Problem {
   names = table_names(tables)
   endings = ending_names(tables)
   rules = tables.map(table => rules_of(table, schema, names, endings))
+
+  // allow(slow-guard): it's one more pass over the rules, for each network.
+  book = Rulebook { field_count: fields.size, tables: rules }
   Network {
     declared_tables: proof_only(tables),
     schema: Frozen.of(schema),
     tables: names,
     endings,
-    book: Rulebook { field_count: fields.size, tables: rules },
+    book,
   }
 }
 
@@ -112,6 +116,7 @@ pub fn Network.run(self, start: Str, input: Input) -> Journey fails Problem {
   }
 
   (route, fields) = @book.run(table_position(@tables, start), @schema.encode(input))
+  proof route_has_names(self, @state_of(first), route)
   proof visits_agree(self, first, route.path.size)
   journey = Journey {
     path: @named_path(route.path),
@@ -210,6 +215,7 @@ fn rule_of(row: Row, schema: Schema, tables: Names, endings: Names) -> Rule {
 fn rewrites_of(assignments: [(Text, Value)], schema: Schema) -> Rewrites {
   claim succeeds == are_valid_assignments(schema.declared, assignments)
   claim if succeeds { schema.are_rewrites_for(assignments, result) }
+  claim if succeeds { schema.can_decode_constants(result) }
 
   var constants = List<Int?>()
   for at, (name, value) in assignments {
@@ -284,10 +290,14 @@ spec fn Network.is_named(self, route: routes.Route, path: [Hop], outcome: Outcom
 }
 
 fn Network.named_path(self, path: [routes.Hop]) -> List<Hop> {
+  proved require every hop in path { hop.table < @tables.list.size }
+
   path.map(hop => Hop { table: @tables.list[hop.table], row: hop.row })
 }
 
 fn Network.named_outcome(self, outcome: routes.Outcome) -> Outcome {
+  proved require if outcome is :finished(ending) { ending < @endings.list.size }
+
   match outcome {
     :finished(ending) => :finished(@endings.list[ending])
     :unmatched => :unmatched

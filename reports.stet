@@ -278,6 +278,13 @@ fn Network.named_flow(self, start: ProofOnly<Text>, flow: flows.Flow) -> Flow {
     visits_agree(self, Visit { table: start, fields: input }, result.path.size)
   }
 
+  proof {
+    example = flow.inputs.example
+    prove flow.inputs.includes(example)
+    route_has_names(self, State { table: @tables.positions[start], fields: example }, flow.route)
+    prove @schema.can_decode(flow.rewrites.applied(example))
+  }
+
   Flow {
     inputs: Region { schema: @schema, members: flow.inputs },
     path: @named_path(flow.route.path),
@@ -287,6 +294,7 @@ fn Network.named_flow(self, start: ProofOnly<Text>, flow: flows.Flow) -> Flow {
 }
 
 fn Schema.named_rewrites(self, rewrites: Rewrites) -> Map<Text, Value> {
+  proved require @can_decode_constants(rewrites)
   claim every before: SpecInput, after: SpecInput {
     if is_input(@declared, before)
         and is_input(@declared, after)
@@ -303,9 +311,8 @@ fn Schema.named_rewrites(self, rewrites: Rewrites) -> Map<Text, Value> {
     invariant every done in 0..field {
       if rewrites.get(done) is some(code) {
         named.get(@columns[done].field) is some(value)
-          and if @columns[done].domain.includes(code) {
-            @columns[done].declared.includes(value) and @columns[done].code_of(value) == code
-          }
+          and @columns[done].declared.includes(value)
+          and @columns[done].code_of(value) == code
       } else {
         not named.has(@columns[done].field)
       }

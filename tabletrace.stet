@@ -7,6 +7,7 @@
 pub module
 
 must terminate
+must only panic explicitly
 
 part descriptions, fields, meanings, networks, problems, proofs/agreement, reports
 

@@ -137,7 +137,7 @@ fn split_by_loop(
   branch: Branch,
   table: Size,
 ) -> List<Branch> {
-  proved require branch.stage == :arriving(table)
+  proved require start < book.tables.size, branch.stage == :arriving(table)
   proved require is_sound(book, start, branch)
   claim every input: List<Int> {
     result.count(next => next.inputs.includes(input)) == Int(branch.inputs.includes(input))
@@ -146,6 +146,7 @@ fn split_by_loop(
   claim every next in result { is_sound(book, start, next) }
   claim every next in result { next.splits_left(book) < branch.splits_left(book) }
 
+  proof branch_fits(book, start, branch)
   repeats = List.filled_by(branch.path.size, at => repeating(book, branch, table, at))
   branch.inputs.split(repeats).map(part => {
     stage: Stage = if part.position is some(at) { :ended(:looped(at)) } else { :entered(table) }
@@ -155,6 +156,8 @@ fn split_by_loop(
 
 // The inputs for which entering the table would repeat an earlier hop's visit.
 fn repeating(book: Rulebook, branch: Branch, table: Size, at: Int) -> Pattern? {
+  proved require 0 <= at < branch.path.size and branch.earlier.size == branch.path.size
+
   if branch.path[at].table != table { return none }
   branch.rewrites.originals_agreeing(branch.earlier[at], book.field_count)
 }
@@ -174,6 +177,7 @@ fn split_by_row(
   claim every next in result { is_sound(book, start, next) }
   claim every next in result { next.splits_left(book) < branch.splits_left(book) }
 
+  proof branch_fits(book, start, branch)
   tests = book.tables[table].map(rule => branch.rewrites.originals_matching(rule.when))
   parts = branch.inputs.split(tests)
   prove every part in parts {
@@ -188,7 +192,7 @@ fn split_by_row(
   branches = parts.map(part => after_hop(book, start, branch, table, part))
   proof same_inputs(parts, branches)
   prove every next in branches { next.path.size <= states.most_states(book, book.field_count) } by {
-    branch_is_bounded(book, start, next)
+    branch_fits(book, start, next)
   }
 
   branches
@@ -232,14 +236,17 @@ fn after_hop(
   }
 }
 
-// A branch's path is that of its example.
-proof fn branch_is_bounded(book: Rulebook, start: Size, branch: Branch) {
+// These hold of a branch because it describes at least one input, which is its example.
+proof fn branch_fits(book: Rulebook, start: Size, branch: Branch) {
   require start < book.tables.size, is_sound(book, start, branch)
   claim branch.path.size <= states.most_states(book, book.field_count)
+  claim branch.earlier.size == branch.path.size, branch.inputs.bounds.sides.size == book.field_count
+  claim if branch.stage is :entered(table) { table < book.tables.size }
 
+  first = State { table: start, fields: branch.inputs.example }
   prove branch.inputs.includes(branch.inputs.example)
-
-  states.path_is_bounded(book, State { table: start, fields: branch.inputs.example }, branch.path)
+  states.path_is_bounded(book, first, branch.path)
+  states.holds_known_numbers(book, first, branch.path.size)
 }
 
 proof fn parts_weigh_less(book: Rulebook, branch: Branch, parts: [Branch]) {

@@ -33,6 +33,10 @@ pub spec fn is_match(candidate: Pattern?, input: [Int]) -> Bool {
   candidate is some(pattern) and pattern.includes(input)
 }
 
+pub spec fn all_fit(patterns: [Pattern], field_count: Size) -> Bool {
+  every pattern in patterns { pattern.fits(field_count) }
+}
+
 // Whether an input that has this value in this field could meet the conditions.
 pub spec fn all_admit(conditions: [Condition], field: Int, value: Int) -> Bool {
   every condition in conditions { condition.field != field or condition.values.includes(value) }
@@ -72,6 +76,7 @@ pub fn Bounds.has(self, input: [Int]) -> Bool {
 
 // Keeps only the inputs that match the pattern.
 pub fn Bounds.narrow(edit self, pattern: Pattern) {
+  proved require pattern.fits(@sides.size)
   claim @sides.size == old @sides.size
   claim every field in 0..@sides.size {
     every n: Int {
@@ -91,6 +96,7 @@ pub fn Bounds.narrow(edit self, pattern: Pattern) {
 
 // Drops the inputs that meet the condition.
 pub fn Bounds.cut(edit self, condition: Condition) {
+  proved require condition.field < @sides.size
   claim @sides.size == old @sides.size
   claim every input: List<Int> {
     @includes(input) == ((old self).includes(input) and not condition.includes(input))
@@ -101,6 +107,7 @@ pub fn Bounds.cut(edit self, condition: Condition) {
 
 // Whether the pattern has a condition that no input within the bounds meets.
 pub fn Bounds.misses(self, pattern: Pattern) -> Bool {
+  proved require pattern.fits(@sides.size)
   claim every input: List<Int> {
     if result and @includes(input) { not pattern.includes(input) }
   }
@@ -110,6 +117,7 @@ pub fn Bounds.misses(self, pattern: Pattern) -> Bool {
 
 // Whether every input within the bounds meets the condition.
 pub fn Bounds.implies(self, condition: Condition) -> Bool {
+  proved require condition.field < @sides.size
   claim every input: List<Int> {
     if result and @includes(input) { condition.includes(input) }
   }
@@ -119,6 +127,7 @@ pub fn Bounds.implies(self, condition: Condition) -> Bool {
 
 // If the bounds imply all but one of the pattern's conditions, returns that one's position.
 pub fn Bounds.only_doubt(self, pattern: Pattern) -> Int? {
+  proved require pattern.fits(@sides.size)
   claim if result is some(at) {
     0 <= at < pattern.conditions.size and every input: List<Int> {
       if @includes(input) {

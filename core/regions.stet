@@ -3,7 +3,7 @@
 // That's the shape of what reaches a row of a first-match table, so a region has at most one
 // exception for each row that it has passed. Cutting it into plain boxes could double its size at
 // every row.
-import ./patterns { Bounds, Pattern, any_matches, is_match }
+import ./patterns { Bounds, Pattern, all_fit, any_matches, is_match }
 import ./search
 
 // A region is never empty. Its example is its least input.
@@ -13,6 +13,7 @@ pub type Region {
   pub readonly example: List<Int>,
 }
   claim is_in(@bounds, @exceptions, @example)
+  claim all_fit(@exceptions, @bounds.sides.size)
 
 // The inputs of a region that first match the pattern at this position, or that match none.
 pub data Part { inputs: Region, position: Size? }
@@ -34,6 +35,7 @@ pub spec fn is_first_match(patterns: [Pattern?], input: [Int], position: Int?) -
 
 // Returns none if there would be nothing in the region, as do `within` and `without`.
 pub fn Region.of(take bounds: Bounds, exceptions: [Pattern]) -> Region? {
+  proved require all_fit(exceptions, bounds.sides.size)
   claim every input: List<Int> {
     (result is some(region) and region.includes(input)) == is_in(old bounds, exceptions, input)
   }
@@ -51,6 +53,7 @@ pub fn Region.has(self, input: [Int]) -> Bool {
 
 // The part of the region that matches the pattern.
 pub fn Region.within(self, pattern: Pattern) -> Region? {
+  proved require pattern.fits(@bounds.sides.size)
   claim every input: List<Int> {
     (result is some(part) and part.includes(input))
       == (@includes(input) and pattern.includes(input))
@@ -71,6 +74,10 @@ pub fn Region.within(self, pattern: Pattern) -> Region? {
 
 // Divides the region by the first pattern that each input matches. A none matches nothing.
 pub fn Region.split(take self, patterns: [Pattern?]) -> List<Part> {
+  proved require every candidate in patterns {
+    if candidate is some(pattern) { pattern.fits(@bounds.sides.size) }
+  }
+
   claim every input: List<Int> {
     result.count(part => part.inputs.includes(input)) == Int((old self).includes(input))
   }
@@ -85,6 +92,7 @@ pub fn Region.split(take self, patterns: [Pattern?]) -> List<Part> {
 
   var parts = List<Part>(), rest = self
   for position, candidate in patterns {
+    invariant rest.bounds.sides.size == old @bounds.sides.size
     invariant every input: List<Int> {
       parts.count(part => part.inputs.includes(input)) + Int(rest.includes(input))
         == Int((old self).includes(input))
@@ -108,6 +116,7 @@ pub fn Region.split(take self, patterns: [Pattern?]) -> List<Part> {
 
 // The part of the region that doesn't match the pattern.
 pub fn Region.without(take self, pattern: Pattern) -> Region? {
+  proved require pattern.fits(@bounds.sides.size)
   claim every input: List<Int> {
     (result is some(part) and part.includes(input))
       == ((old self).includes(input) and not pattern.includes(input))
@@ -130,6 +139,8 @@ pub fn Region.without(take self, pattern: Pattern) -> Region? {
 // Moves what it can of the exceptions into the bounds, and returns those that are still needed.
 // That keeps regions readable, and saves later work.
 fn simplify(edit bounds: Bounds, exceptions: [Pattern]) -> List<Pattern> {
+  proved require all_fit(exceptions, bounds.sides.size)
+  claim bounds.sides.size == old bounds.sides.size and all_fit(result, bounds.sides.size)
   claim every input: List<Int> {
     is_in(bounds, result, input) == is_in(old bounds, exceptions, input)
   }
@@ -146,6 +157,8 @@ fn simplify(edit bounds: Bounds, exceptions: [Pattern]) -> List<Pattern> {
 }
 
 fn exclude_all(edit bounds: Bounds, edit exceptions: List<Pattern>, patterns: [Pattern]) -> Bool {
+  proved require all_fit(exceptions, bounds.sides.size) and all_fit(patterns, bounds.sides.size)
+  claim bounds.sides.size == old bounds.sides.size and all_fit(exceptions, bounds.sides.size)
   claim exceptions.size + Int(result) <= old exceptions.size + patterns.size
   claim every input: List<Int> {
     is_in(bounds, exceptions, input)
@@ -163,6 +176,8 @@ fn exclude_all(edit bounds: Bounds, edit exceptions: List<Pattern>, patterns: [P
 // Takes the pattern's inputs out, and returns whether the bounds shrank. They can stand for a
 // pattern when only one of its conditions is in doubt.
 fn exclude(edit bounds: Bounds, edit exceptions: List<Pattern>, pattern: Pattern) -> Bool {
+  proved require all_fit(exceptions, bounds.sides.size) and pattern.fits(bounds.sides.size)
+  claim bounds.sides.size == old bounds.sides.size and all_fit(exceptions, bounds.sides.size)
   claim every input: List<Int> {
     is_in(bounds, exceptions, input)
       == (is_in(old bounds, old exceptions, input) and not pattern.includes(input))

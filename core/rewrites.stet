@@ -46,6 +46,10 @@ pub fn Rewrites.followed_by(self, later: Rewrites) -> Rewrites {
 // The original inputs that match the pattern once they're rewritten, or none if a constant fails
 // it.
 pub fn Rewrites.originals_matching(self, pattern: Pattern) -> Pattern? {
+  claim every field_count: Size {
+    if result is some(originals) and pattern.fits(field_count) { originals.fits(field_count) }
+  }
+
   claim every input: List<Int> {
     if pattern.fits(input.size) { is_match(result, input) == pattern.includes(@applied(input)) }
   }
@@ -68,6 +72,7 @@ pub fn Rewrites.originals_matching(self, pattern: Pattern) -> Pattern? {
 // The original inputs that come out the same under both rewrites, or none if there aren't any.
 // Writing 5 over a field changes nothing for the inputs that had 5 there all along.
 pub fn Rewrites.originals_agreeing(self, other: Rewrites, field_count: Size) -> Pattern? {
+  claim if result is some(originals) { originals.fits(field_count) }
   claim every input: List<Int> {
     if input.size == field_count {
       is_match(result, input) == (@applied(input) == other.applied(input))

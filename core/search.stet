@@ -97,6 +97,7 @@ fn admits(pattern: Pattern, field: Int, value: Int) -> Bool {
 
 // The values that the pattern admits in each of the first few fields.
 fn sides_of(pattern: Pattern, field_count: Size) -> List<Spans> {
+  proved require pattern.fits(field_count)
   claim result.size == field_count
   claim every field, side in result {
     every n: Int {

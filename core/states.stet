@@ -75,7 +75,7 @@ pub spec fn most_states(book: Rulebook, field_count: Int) -> Int {
   (book.tables.size + field_count + constants_of(book).size).power(field_count + 1)
 }
 
-proof fn holds_known_numbers(book: Rulebook, first: State, hops: Int) {
+pub proof fn holds_known_numbers(book: Rulebook, first: State, hops: Int) {
   require 0 <= first.table < book.tables.size
   claim 0 <= book.after(first, hops).table < book.tables.size
   claim book.after(first, hops).fields.size == first.fields.size

@@ -114,3 +114,47 @@ proof fn routes_agree(
   visits_agree(network, first, path.size - 1)
   if outcome is :looped(at) { repeats_agree(network, first, at, path.size) }
 }
+
+// Every number that an input meets on its way stands for a name, so it can be turned back into one.
+proof fn state_has_names(network: Network, first: State, hops: Int) {
+  spec state = network.book.after(first, hops)
+
+  require network.has_names(first)
+
+  claim network.has_names(state)
+
+  if hops > 0 {
+    state_has_names(network, first, hops - 1)
+    step_has_names(network, network.book.after(first, hops - 1))
+  }
+}
+
+spec fn Network.has_names(self, state: State) -> Bool {
+  0 <= state.table < @tables.list.size and @schema.can_decode(state.fields)
+}
+
+proof fn step_has_names(network: Network, state: State) {
+  require network.has_names(state)
+  claim network.has_names(network.book.step(state))
+  claim if network.book.action_for(state) is some(:finish(ending)) {
+    ending < network.endings.list.size
+  }
+
+  rows = network.declared_tables[state.table].rows
+  rules = network.book.tables[state.table]
+  prove are_rules_for(rows, rules, network.schema.value, network.tables, network.endings)
+}
+
+proof fn route_has_names(network: Network, first: State, route: routes.Route) {
+  require network.has_names(first), network.book.is_route(first, route)
+  claim every hop in route.path { hop.table < network.tables.list.size }
+  claim if route.outcome is :finished(ending) { ending < network.endings.list.size }
+  claim network.has_names(network.book.after(first, route.path.size))
+
+  prove every at, hop in route.path { hop.table < network.tables.list.size } by {
+    state_has_names(network, first, at)
+  }
+
+  state_has_names(network, first, route.path.size - 1)
+  step_has_names(network, network.book.after(first, route.path.size - 1))
+}
