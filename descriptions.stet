@@ -5,6 +5,8 @@ part of tabletrace
 // The tests that all of the region's inputs pass. A field that has no test may have any value.
 // Tracing with these and the region's exceptions follows just this region.
 pub fn Region.within(self) -> List<Test> {
+  claim terminates
+  claim never panics
   claim are_valid_tests(@declared_fields(), result)
   claim every input: SpecInput {
     if is_input(@declared_fields(), input) {

@@ -85,6 +85,7 @@ spec fn Schema.are_rewrites_for(self, assignments: [(Text, Value)], rewrites: Re
 }
 
 pub fn Network.new(fields: [Field], tables: [Table]) -> Network fails Problem {
+  claim never panics except ["deep recursion"]
   claim succeeds == (are_valid_fields(fields) and are_valid_tables(fields, tables))
   claim if succeeds {
     result.declared_fields() == fields and result.declared_tables == tables
@@ -110,6 +111,8 @@ pub fn Network.new(fields: [Field], tables: [Table]) -> Network fails Problem {
 pub fn Network.run(self, start: Str, input: Input) -> Journey fails Problem {
   spec first = Visit { table: start, fields: SpecMap.of(input) }
   claim succeeds == @is_valid(first)
+  claim terminates
+  claim never panics
   claim if succeeds {
     first.leads_to(@declared_tables, result.path, result.outcome)
       and SpecMap.of(result.fields) == first.after(@declared_tables, result.path.size).fields

@@ -20,20 +20,31 @@ pub type Problem =
 
 Problem is Shown {
   fn text(self) -> Text {
-    match self {
-      :duplicate_field(field) => "there are two fields named {field}"
-      :duplicate_choice(field, name) => "the field {field} lists {name} twice"
-      :no_values(field) => "the field {field} has no values"
-      :backward_range(field, range) => "the range {range.low}..={range.high} of {field} is backward"
-      :unknown_field(field) => "there's no field named {field}"
-      :missing_field(field) => "the input has no value for {field}"
-      :wrong_kind(field) => "the field {field} doesn't have that kind of value"
-      :unknown_value(field, value) => "the field {field} can't be {value}"
-      :set_twice(field) => "the field {field} is set to two different values"
-      :duplicate_table(table) => "there are two tables named {table}"
-      :unknown_table(table) => "there's no table named {table}"
-      :unknown_ending(ending) => "no row finishes with {ending}"
-      :in_row(table, row, problem) => "in {Hop { table, row }}, {problem}"
+    // This loops, since a recursion could run out of stack on a problem that a caller has nested.
+    var places = "", problem = copy self
+    loop {
+      reason = match problem {
+        :duplicate_field(field) => "there are two fields named {field}"
+        :duplicate_choice(field, name) => "the field {field} lists {name} twice"
+        :no_values(field) => "the field {field} has no values"
+        :backward_range(field, range) =>
+          "the range {range.low}..={range.high} of {field} is backward"
+        :unknown_field(field) => "there's no field named {field}"
+        :missing_field(field) => "the input has no value for {field}"
+        :wrong_kind(field) => "the field {field} doesn't have that kind of value"
+        :unknown_value(field, value) => "the field {field} can't be {value}"
+        :set_twice(field) => "the field {field} is set to two different values"
+        :duplicate_table(table) => "there are two tables named {table}"
+        :unknown_table(table) => "there's no table named {table}"
+        :unknown_ending(ending) => "no row finishes with {ending}"
+        :in_row(table, row, inner) => {
+          places.add("in {Hop { table, row }}, ")
+          problem = inner
+          continue
+        }
+      }
+
+      return places + reason
     }
   }
 }

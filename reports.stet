@@ -57,6 +57,9 @@ pub fn Network.trace(self, start: Str, within: [Test] = [], exceptions: [List<Te
     result.declared_fields() == fields and result.declared_tables == @declared_tables
   }
 
+  claim terminates
+  claim never panics except ["deep recursion"]
+
   // Each starting input is in exactly one flow, and no other input is in any.
   claim if succeeds {
     every input: SpecInput {
@@ -181,6 +184,7 @@ pub proof fn no_flow_is_overlooked(report: Report) {
 // Looping or matching nothing is no excuse.
 pub fn Report.bypassing(self, table: Str, within: [Test] = [], excused: [Text] = []) -> List<Flow>
     fails Problem {
+  claim never panics except ["deep recursion"]
   claim succeeds
     == (has_table(@declared_tables, table)
       and are_valid_tests(@declared_fields(), within)

@@ -166,7 +166,9 @@ fn exclude_all(edit bounds: Bounds, edit exceptions: List<Pattern>, patterns: [P
   }
 
   var has_shrunk = false
-  for pattern in patterns {
+  for at, pattern in patterns {
+    invariant exceptions.size + Int(has_shrunk) <= old exceptions.size + at
+
     if exclude(edit bounds, edit exceptions, pattern) { has_shrunk = true }
   }
 
@@ -177,6 +179,7 @@ fn exclude_all(edit bounds: Bounds, edit exceptions: List<Pattern>, patterns: [P
 // pattern when only one of its conditions is in doubt.
 fn exclude(edit bounds: Bounds, edit exceptions: List<Pattern>, pattern: Pattern) -> Bool {
   proved require all_fit(exceptions, bounds.sides.size) and pattern.fits(bounds.sides.size)
+  claim exceptions.size + Int(result) <= old exceptions.size + 1
   claim bounds.sides.size == old bounds.sides.size and all_fit(exceptions, bounds.sides.size)
   claim every input: List<Int> {
     is_in(bounds, exceptions, input)
