@@ -139,6 +139,32 @@ pub fn Network.run(self, start: Str, input: Input) -> Journey fails Problem {
   journey
 }
 
+// No input is said to loop that would have finished, or matched nothing, if it were followed
+// further.
+pub proof fn loop_is_endless(network: Network, first: Visit, path: [Hop], at: Size, hops: Int) {
+  spec tables = network.declared_tables
+
+  require network.is_valid(first), first.leads_to(tables, path, :looped(at)), hops >= 0
+
+  claim first.after(tables, hops).action(tables) is some(:forward(_))
+
+  state = network.state_of(first)
+  prove at < path.size and first.after(tables, at) == first.after(tables, path.size)
+  prove every earlier in 0..path.size {
+    network.book.action_for(network.book.after(state, earlier)) is some(:forward(_))
+  } by {
+    prove if earlier + 1 < path.size {
+      path[earlier + 1].table == first.after(tables, earlier + 1).table
+    }
+
+    visits_agree(network, first, earlier)
+  }
+
+  repeats_agree(network, first, at, path.size)
+  routes.loop_repeats(network.book, state, at, path.size, hops)
+  visits_agree(network, first, hops)
+}
+
 fn table_names(tables: [Table]) -> Names {
   claim succeeds == tables.all_distinct(table => table.name)
   claim if succeeds { result.are_tables_of(tables) }

@@ -83,6 +83,17 @@ pub proof fn route_is_unique(book: Rulebook, first: State, a: Route, b: Route) {
   claim a == b
 }
 
+// An input that comes back to a state never reaches a new one.
+pub proof fn loop_repeats(book: Rulebook, first: State, at: Int, size: Int, hops: Int) {
+  require 0 <= at < size, 0 <= hops, book.after(first, at) == book.after(first, size)
+  claim any earlier in 0..size { book.after(first, earlier) == book.after(first, hops) }
+
+  if hops > 0 { loop_repeats(book, first, at, size, hops - 1) }
+  prove every earlier in 0..size {
+    book.after(first, earlier + 1) == book.step(book.after(first, earlier))
+  }
+}
+
 // Returns the input's route, and its fields at the end of it.
 pub fn Rulebook.run(self, start: Size, input: [Int]) -> (Route, List<Int>) {
   require start < @tables.size
