@@ -16,7 +16,6 @@ pub fn Region.within(self) -> List<Test> {
 
   var tests = List<Test>()
   for field, column in @schema.columns {
-    invariant are_valid_tests(@declared_fields(), tests)
     invariant every input: SpecInput {
       if is_input(@declared_fields(), input) {
         passes_all(tests, input) == every done in 0..field {
@@ -56,15 +55,7 @@ fn Region.tests_for(self, exception: Pattern) -> List<Test> {
   }
 
   var tests = List<Test>()
-  for at, condition in exception.conditions.value {
-    invariant are_valid_tests(@declared_fields(), tests)
-    invariant every input: SpecInput {
-      if is_input(@declared_fields(), input) and @members.bounds.includes(@schema.codes_of(input)) {
-        passes_all(tests, input)
-          == every done in exception.conditions[..at] { done.includes(@schema.codes_of(input)) }
-      }
-    }
-
+  for condition in exception.conditions.value {
     if @members.bounds.implies(condition) { continue }
     tests.push(@schema.test_for(condition.field, condition.values))
   }

@@ -149,14 +149,9 @@ pub proof fn loop_is_endless(network: Network, first: Visit, path: [Hop], at: Si
   claim first.after(tables, hops).action(tables) is some(:forward(_))
 
   state = network.state_of(first)
-  prove at < path.size and first.after(tables, at) == first.after(tables, path.size)
   prove every earlier in 0..path.size {
     network.book.action_for(network.book.after(state, earlier)) is some(:forward(_))
   } by {
-    prove if earlier + 1 < path.size {
-      path[earlier + 1].table == first.after(tables, earlier + 1).table
-    }
-
     visits_agree(network, first, earlier)
   }
 
@@ -184,8 +179,6 @@ fn ending_names(tables: [Table]) -> Names {
 
   var names = Names {}
   for done, table in tables {
-    invariant every name: Text { names.list.has(name) == has_ending(tables[..done], name) }
-
     for at, row in table.rows {
       invariant every name: Text {
         names.list.has(name)

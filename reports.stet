@@ -95,7 +95,6 @@ pub fn Network.trace(self, start: Str, within: [Test] = [], exceptions: [List<Te
   if @schema.region(within, exceptions) is some(region) {
     found = flows.trace(@book, first, region)
     for at, flow in found {
-      invariant every done in named { identical(done.inputs.schema, @schema) }
       invariant every input: SpecInput {
         named.count(done => done.inputs.includes(input))
           == if is_input(fields, input) {
@@ -286,7 +285,6 @@ fn Network.named_flow(self, start: ProofOnly<Text>, flow: flows.Flow) -> Flow {
     example = flow.inputs.example
     prove flow.inputs.includes(example)
     route_has_names(self, State { table: @tables.positions[start], fields: example }, flow.route)
-    prove @schema.can_decode(flow.rewrites.applied(example))
   }
 
   Flow {

@@ -177,7 +177,6 @@ fn split_by_row(
   claim every next in result { is_sound(book, start, next) }
   claim every next in result { next.splits_left(book) < branch.splits_left(book) }
 
-  proof branch_fits(book, start, branch)
   tests = book.tables[table].map(rule => branch.rewrites.originals_matching(rule.when))
   parts = branch.inputs.split(tests)
   prove every part in parts {
@@ -244,9 +243,7 @@ proof fn branch_fits(book: Rulebook, start: Size, branch: Branch) {
   claim if branch.stage is :entered(table) { table < book.tables.size }
 
   first = State { table: start, fields: branch.inputs.example }
-  prove branch.inputs.includes(branch.inputs.example)
   states.path_is_bounded(book, first, branch.path)
-  states.holds_known_numbers(book, first, branch.path.size)
 }
 
 proof fn parts_weigh_less(book: Rulebook, branch: Branch, parts: [Branch]) {

@@ -166,9 +166,7 @@ fn exclude_all(edit bounds: Bounds, edit exceptions: List<Pattern>, patterns: [P
   }
 
   var has_shrunk = false
-  for at, pattern in patterns {
-    invariant exceptions.size + Int(has_shrunk) <= old exceptions.size + at
-
+  for pattern in patterns {
     if exclude(edit bounds, edit exceptions, pattern) { has_shrunk = true }
   }
 

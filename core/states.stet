@@ -75,7 +75,7 @@ pub spec fn most_states(book: Rulebook, field_count: Int) -> Int {
   (book.tables.size + field_count + constants_of(book).size).power(field_count + 1)
 }
 
-pub proof fn holds_known_numbers(book: Rulebook, first: State, hops: Int) {
+proof fn holds_known_numbers(book: Rulebook, first: State, hops: Int) {
   require 0 <= first.table < book.tables.size
   claim 0 <= book.after(first, hops).table < book.tables.size
   claim book.after(first, hops).fields.size == first.fields.size
@@ -95,7 +95,6 @@ pub proof fn path_is_bounded(book: Rulebook, first: State, path: [Hop]) {
   prove every at in 0..path.size { states.has(flattened(book.after(first, at))) } by {
     holds_known_numbers(book, first, at)
     prove numbers[book.after(first, at).table] == book.after(first, at).table
-    prove every n in book.after(first, at).fields { numbers.has(n) }
     is_listed(numbers, flattened(book.after(first, at)))
   }
 

@@ -110,7 +110,6 @@ proof fn routes_agree(
     repeats_agree(network, first, earlier, at)
   }
 
-  prove first.takes_path(tables, path)
   visits_agree(network, first, path.size - 1)
   if outcome is :looped(at) { repeats_agree(network, first, at, path.size) }
 }
@@ -139,10 +138,6 @@ proof fn step_has_names(network: Network, state: State) {
   claim if network.book.action_for(state) is some(:finish(ending)) {
     ending < network.endings.list.size
   }
-
-  rows = network.declared_tables[state.table].rows
-  rules = network.book.tables[state.table]
-  prove are_rules_for(rows, rules, network.schema.value, network.tables, network.endings)
 }
 
 proof fn route_has_names(network: Network, first: State, route: routes.Route) {
@@ -154,7 +149,4 @@ proof fn route_has_names(network: Network, first: State, route: routes.Route) {
   prove every at, hop in route.path { hop.table < network.tables.list.size } by {
     state_has_names(network, first, at)
   }
-
-  state_has_names(network, first, route.path.size - 1)
-  step_has_names(network, network.book.after(first, route.path.size - 1))
 }
