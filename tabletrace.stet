@@ -2,14 +2,15 @@
 // and finds where each ends up.
 //
 // This module and its parts check what the caller wrote, turn its names into numbers for the
-// modules in core/, and turn their answers back.
+// modules in core/, and turn their answers back. meanings.stet defines the words that the public
+// claims use.
 
 pub module
 
 must terminate
 must only panic explicitly
 
-part descriptions, fields, meanings, networks, problems, proofs/agreement, reports
+part descriptions, fields, meanings, networks, problems, proofs/agreement, reports, rules
 
 import ./core/flows
 import ./core/patterns { Bounds, Condition, Pattern }

@@ -23,6 +23,7 @@ pub spec fn Spans.includes(self, value: Int) -> Bool {
   any_includes(@spans.value, value)
 }
 
+// A loop that keeps removing members has to end, since this falls.
 pub spec fn Spans.member_count(self) -> Int {
   opaque
 

@@ -1,0 +1,186 @@
+// Checks the caller's tables, and turns their rows into the numbered rules that core/ follows.
+
+part of tabletrace
+
+spec fn Names.are_tables_of(self, tables: [Table]) -> Bool {
+  @list.size == tables.size and every at, table in tables { @list[at] == table.name }
+}
+
+spec fn Names.are_endings_of(self, tables: [Table]) -> Bool {
+  opaque
+  every name: Text { @positions.has(name) == has_ending(tables, name) }
+}
+
+spec fn are_rules_for(
+  rows: [Row],
+  rules: [Rule],
+  schema: Schema,
+  tables: Names,
+  endings: Names,
+) -> Bool {
+  opaque
+  rules.size == rows.size
+    and every at, row in rows { is_rule_for(row, rules[at], schema, tables, endings) }
+}
+
+// The rule tests, writes and does just what the row says.
+spec fn is_rule_for(row: Row, rule: Rule, schema: Schema, tables: Names, endings: Names) -> Bool {
+  schema.is_pattern_for(row.when, rule.when)
+    and schema.are_rewrites_for(row.set, rule.rewrites)
+    and schema.can_decode_constants(rule.rewrites)
+    and match rule.then {
+      :forward(table) => row.then is :forward(name) and tables.list.get(table) == name
+      :finish(ending) => row.then is :finish(name) and endings.list.get(ending) == name
+    }
+}
+
+spec fn Schema.are_rewrites_for(self, assignments: [(Text, Value)], rewrites: Rewrites) -> Bool {
+  opaque
+  every input: SpecInput {
+    if is_input(@declared, input) {
+      is_input(@declared, rewritten(input, assignments))
+        and @codes_of(rewritten(input, assignments)) == rewrites.applied(@codes_of(input))
+    }
+  }
+}
+
+fn table_names(tables: [Table]) -> Names {
+  claim succeeds == tables.all_distinct(table => table.name)
+  claim if succeeds { result.are_tables_of(tables) }
+
+  var names = Names {}
+  for at, table in tables {
+    invariant names.are_tables_of(tables[..at])
+
+    if not names.add(table.name) { fail Problem.duplicate_table(table.name) }
+  }
+
+  names
+}
+
+fn ending_names(tables: [Table]) -> Names {
+  claim result.are_endings_of(tables)
+
+  var names = Names {}
+  for done, table in tables {
+    for at, row in table.rows {
+      invariant every name: Text {
+        names.list.has(name)
+          == (has_ending(tables[..done], name) or any earlier in table.rows[..at] {
+            earlier.then is :finish(ending) and ending == name
+          })
+      }
+
+      if row.then is :finish(ending) { _ = names.add(ending) }
+    }
+  }
+
+  names
+}
+
+// The row is valid, and its action has been given a number.
+spec fn is_known(row: Row, schema: Schema, tables: Names, endings: Names) -> Bool {
+  are_valid_tests(schema.declared, row.when)
+    and are_valid_assignments(schema.declared, row.set)
+    and match row.then {
+      :forward(table) => tables.positions.has(table)
+      :finish(ending) => endings.positions.has(ending)
+    }
+}
+
+fn rules_of(table: Table, schema: Schema, tables: Names, endings: Names) -> List<Rule> {
+  claim succeeds == every row in table.rows { is_known(row, schema, tables, endings) }
+  claim if succeeds {
+    are_rules_for(table.rows, result, schema, tables, endings)
+      and result.all(rule => routes.fits(rule, schema.columns.size, tables.list.size))
+  }
+
+  List.filled_by(table.rows.size, at => {
+    rule_of(table.rows[at], schema, tables, endings) catch problem {
+      fail Problem.in_row(table.name, at, problem)
+    }
+  })
+}
+
+fn rule_of(row: Row, schema: Schema, tables: Names, endings: Names) -> Rule {
+  claim succeeds == is_known(row, schema, tables, endings)
+  claim if succeeds {
+    is_rule_for(row, result, schema, tables, endings)
+      and routes.fits(result, schema.columns.size, tables.list.size)
+  }
+
+  Rule {
+    when: schema.pattern(row.when),
+    rewrites: rewrites_of(row.set, schema),
+    then: match row.then {
+      :forward(table) => :forward(table_position(tables, table))
+      :finish(ending) => :finish(ending_position(endings, ending))
+    },
+  }
+}
+
+fn rewrites_of(assignments: [(Text, Value)], schema: Schema) -> Rewrites {
+  claim succeeds == are_valid_assignments(schema.declared, assignments)
+  claim if succeeds { schema.are_rewrites_for(assignments, result) }
+  claim if succeeds { schema.can_decode_constants(result) }
+
+  var constants = List<Int?>()
+  for at, (name, value) in assignments {
+    invariant are_valid_assignments(schema.declared, assignments[..at])
+    invariant every position, column in schema.columns {
+      if (constants.get(position) else none) is some(constant) {
+        any done in assignments[..at] {
+          done.0 == column.field and column.code_of(done.1) == constant
+        }
+      } else {
+        every done in assignments[..at] { done.0 != column.field }
+      }
+    }
+
+    field = schema.position(name)
+    code = schema.columns[field].encode(value)
+    constants.grow_to(field + 1, none)
+    if constants[field] is some(earlier) and earlier != code { fail Problem.set_twice(name) }
+    constants[field] = code
+  }
+
+  rewrites = Rewrites(constants)
+  prove every input: SpecInput {
+    if is_input(schema.declared, input) {
+      is_input(schema.declared, rewritten(input, assignments))
+        and schema.codes_of(rewritten(input, assignments))
+          == rewrites.applied(schema.codes_of(input))
+    }
+  } by {
+    assigns_each(schema.declared, input, assignments)
+    prove is_input(schema.declared, rewritten(input, assignments))
+    prove every at in 0..schema.columns.size {
+      schema.codes_of(rewritten(input, assignments))[at]
+        == rewrites.applied(schema.codes_of(input))[at]
+    }
+  }
+
+  rewrites
+}
+
+// Valid assignments never disagree, so their order doesn't matter.
+proof fn assigns_each(fields: [Field], input: SpecInput, assignments: [(Text, Value)]) {
+  require are_valid_assignments(fields, assignments)
+  claim every (name, value) in assignments { rewritten(input, assignments).get(name) == value }
+  claim every name: Text {
+    (any assignment in assignments { assignment.0 == name })
+      or rewritten(input, assignments).get(name) == input.get(name)
+  }
+
+  if assignments.size > 0 {
+    assigns_each(fields, input, assignments[..assignments.size - 1])
+  }
+}
+
+fn table_position(tables: Names, name: Str) -> Size {
+  tables.positions.get(name) else fail Problem.unknown_table(name)
+}
+
+fn ending_position(endings: Names, name: Str) -> Size {
+  endings.positions.get(name) else fail Problem.unknown_ending(name)
+}
