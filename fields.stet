@@ -30,32 +30,42 @@ pub fn Field.choice(name: Str, take names: List<Text>) -> Field {
 
 // Both ends are included.
 pub fn between(field: Str, low: Int, high: Int) -> Test {
+  claim result.field == field
   claim every n: Int { result.accepts(:number(n)) == (low <= n <= high) }
 
   Test { field, values: :numbers([Range { low, high }]) }
 }
 
 pub fn at_least(field: Str, low: Int) -> Test {
+  claim result.field == field
   claim every n: Int { result.accepts(:number(n)) == (n >= low) }
 
   between(field, low, Int.max_value())
 }
 
 pub fn at_most(field: Str, high: Int) -> Test {
+  claim result.field == field
   claim every n: Int { result.accepts(:number(n)) == (n <= high) }
 
   between(field, Int.min_value(), high)
 }
 
 pub fn among(field: Str, numbers: [Int]) -> Test {
+  claim result.field == field
   claim every n: Int { result.accepts(:number(n)) == numbers.has(n) }
 
   Test { field, values: :numbers(numbers.map(n => Range { low: n, high: n })) }
 }
 
-pub fn one_of(field: Str, take names: List<Text>) -> Test { Test { field, values: :names(names) } }
+pub fn one_of(field: Str, take names: List<Text>) -> Test {
+  claim result.field == field
+  claim every name: Text { result.accepts(:name(name)) == names.has(name) }
+
+  Test { field, values: :names(names) }
+}
 
 pub fn Test.negated(self) -> Test {
+  claim result.field == @field
   claim every value: Value { result.accepts(value) != @accepts(value) }
 
   Test { ..self, is_negated: not @is_negated }

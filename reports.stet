@@ -238,6 +238,7 @@ spec fn is_part_of(part: Flow, whole: Flow) -> Bool {
   part.path == whole.path
     and part.outcome == whole.outcome
     and part.rewrites == whole.rewrites
+    and part.inputs.declared_fields() == whole.inputs.declared_fields()
     and every input: SpecInput {
       if part.inputs.includes(input) { whole.inputs.includes(input) }
     }
