@@ -40,9 +40,16 @@ pub spec fn is_selected(within: [Test], exceptions: [List<Test>], input: SpecInp
   passes_all(within, input) and every tests in exceptions { not passes_all(tests, input) }
 }
 
-pub spec fn rewritten(input: SpecInput, assignments: [(Text, Value)]) -> SpecInput {
-  (field, value) = assignments.last() else return input
-  rewritten(input, assignments[..assignments.size - 1]).with_entry(field, value)
+pub spec fn rewritten(input: SpecInput, row: Row) -> SpecInput {
+  assigned(input, row, row.set.size)
+}
+
+// The input after the first few of the row's assignments.
+pub spec fn assigned(input: SpecInput, row: Row, count: Int) -> SpecInput {
+  decreases count
+
+  (field, value) = row.set.get(count - 1) else return input
+  assigned(input, row, count - 1).with_entry(field, value)
 }
 
 // The table that an input has been sent to, and what its fields are now.
@@ -67,7 +74,7 @@ pub spec fn Visit.next(self, tables: [Table]) -> Visit {
   row = @row(tables) else return self
   Visit {
     table: if row.then is :forward(next) { next } else { @table },
-    fields: rewritten(@fields, row.set),
+    fields: rewritten(@fields, row),
   }
 }
 

@@ -26,7 +26,7 @@ spec fn are_rules_for(
 // The rule tests, writes and does just what the row says.
 spec fn is_rule_for(row: Row, rule: Rule, schema: Schema, tables: Names, endings: Names) -> Bool {
   schema.is_pattern_for(row.when, rule.when)
-    and schema.are_rewrites_for(row.set, rule.rewrites)
+    and schema.are_rewrites_for(row, rule.rewrites)
     and schema.can_decode_constants(rule.rewrites)
     and match rule.then {
       :forward(table) => row.then is :forward(name) and tables.list.get(table) == name
@@ -34,12 +34,12 @@ spec fn is_rule_for(row: Row, rule: Rule, schema: Schema, tables: Names, endings
     }
 }
 
-spec fn Schema.are_rewrites_for(self, assignments: [(Text, Value)], rewrites: Rewrites) -> Bool {
+spec fn Schema.are_rewrites_for(self, row: Row, rewrites: Rewrites) -> Bool {
   opaque
   every input: SpecInput {
     if is_input(@declared, input) {
-      is_input(@declared, rewritten(input, assignments))
-        and @codes_of(rewritten(input, assignments)) == rewrites.applied(@codes_of(input))
+      is_input(@declared, rewritten(input, row))
+        and @codes_of(rewritten(input, row)) == rewrites.applied(@codes_of(input))
     }
   }
 }
@@ -111,7 +111,7 @@ fn rule_of(row: Row, schema: Schema, tables: Names, endings: Names) -> Rule {
 
   Rule {
     when: schema.pattern(row.when),
-    rewrites: rewrites_of(row.set, schema),
+    rewrites: rewrites_of(row, schema),
     then: match row.then {
       :forward(table) => :forward(table_position(tables, table))
       :finish(ending) => :finish(ending_position(endings, ending))
@@ -119,21 +119,21 @@ fn rule_of(row: Row, schema: Schema, tables: Names, endings: Names) -> Rule {
   }
 }
 
-fn rewrites_of(assignments: [(Text, Value)], schema: Schema) -> Rewrites {
-  claim succeeds == are_valid_assignments(schema.declared, assignments)
-  claim if succeeds { schema.are_rewrites_for(assignments, result) }
+fn rewrites_of(row: Row, schema: Schema) -> Rewrites {
+  claim succeeds == are_valid_assignments(schema.declared, row.set)
+  claim if succeeds { schema.are_rewrites_for(row, result) }
   claim if succeeds { schema.can_decode_constants(result) }
 
   var constants = List<Int?>()
-  for at, (name, value) in assignments {
-    invariant are_valid_assignments(schema.declared, assignments[..at])
+  for at, (name, value) in row.set {
+    invariant are_valid_assignments(schema.declared, row.set[..at])
     invariant every position, column in schema.columns {
       if (constants.get(position) else none) is some(constant) {
-        any done in assignments[..at] {
+        any done in row.set[..at] {
           done.0 == column.field and column.code_of(done.1) == constant
         }
       } else {
-        every done in assignments[..at] { done.0 != column.field }
+        every done in row.set[..at] { done.0 != column.field }
       }
     }
 
@@ -147,16 +147,14 @@ fn rewrites_of(assignments: [(Text, Value)], schema: Schema) -> Rewrites {
   rewrites = Rewrites(constants)
   prove every input: SpecInput {
     if is_input(schema.declared, input) {
-      is_input(schema.declared, rewritten(input, assignments))
-        and schema.codes_of(rewritten(input, assignments))
-          == rewrites.applied(schema.codes_of(input))
+      is_input(schema.declared, rewritten(input, row))
+        and schema.codes_of(rewritten(input, row)) == rewrites.applied(schema.codes_of(input))
     }
   } by {
-    assigns_each(schema.declared, input, assignments)
-    prove is_input(schema.declared, rewritten(input, assignments))
+    assigns_each(schema.declared, input, row, row.set.size)
+    prove is_input(schema.declared, rewritten(input, row))
     prove every at in 0..schema.columns.size {
-      schema.codes_of(rewritten(input, assignments))[at]
-        == rewrites.applied(schema.codes_of(input))[at]
+      schema.codes_of(rewritten(input, row))[at] == rewrites.applied(schema.codes_of(input))[at]
     }
   }
 
@@ -164,17 +162,18 @@ fn rewrites_of(assignments: [(Text, Value)], schema: Schema) -> Rewrites {
 }
 
 // Valid assignments never disagree, so their order doesn't matter.
-proof fn assigns_each(fields: [Field], input: SpecInput, assignments: [(Text, Value)]) {
-  require are_valid_assignments(fields, assignments)
-  claim every (name, value) in assignments { rewritten(input, assignments).get(name) == value }
-  claim every name: Text {
-    (any assignment in assignments { assignment.0 == name })
-      or rewritten(input, assignments).get(name) == input.get(name)
+proof fn assigns_each(fields: [Field], input: SpecInput, row: Row, count: Int) {
+  require are_valid_assignments(fields, row.set), 0 <= count <= row.set.size
+  claim every at in 0..count {
+    assigned(input, row, count).get(row.set[at].0) == row.set[at].1
   }
 
-  if assignments.size > 0 {
-    assigns_each(fields, input, assignments[..assignments.size - 1])
+  claim every name: Text {
+    (any at in 0..count { row.set[at].0 == name })
+      or assigned(input, row, count).get(name) == input.get(name)
   }
+
+  if count > 0 { assigns_each(fields, input, row, count - 1) }
 }
 
 fn table_position(tables: Names, name: Str) -> Size {

@@ -110,16 +110,10 @@ pub fn trace(book: Rulebook, start: Size, take inputs: Region) -> List<Flow> {
     decreases pending.sum(next => weight(next.splits_left(book)))
 
     match branch.stage {
-      :arriving(table) => {
-        parts = split_by_loop(book, proof_only(start), branch, table)
-        proof parts_weigh_less(book, branch, parts)
-        pending.append(parts.reversed())
-      }
-      :entered(table) => {
-        parts = split_by_row(book, proof_only(start), branch, table)
-        proof parts_weigh_less(book, branch, parts)
-        pending.append(parts.reversed())
-      }
+      :arriving(table) =>
+        pending.append(split_by_loop(book, proof_only(start), branch, table).reversed())
+      :entered(table) =>
+        pending.append(split_by_row(book, proof_only(start), branch, table).reversed())
       :ended(outcome) => {
         route = Route { path: branch.path, outcome }
         flows.push(Flow { inputs: branch.inputs, route, rewrites: branch.rewrites })
@@ -144,7 +138,9 @@ fn split_by_loop(
   }
 
   claim every next in result { is_sound(book, start, next) }
-  claim every next in result { next.splits_left(book) < branch.splits_left(book) }
+  claim result.sum(next => weight(next.splits_left(book))) < weight(branch.splits_left(book)) by {
+    parts_weigh_less(book, branch, result)
+  }
 
   proof branch_fits(book, start, branch)
   repeats = List.filled_by(branch.path.size, at => repeating(book, branch, table, at))
@@ -175,7 +171,9 @@ fn split_by_row(
   }
 
   claim every next in result { is_sound(book, start, next) }
-  claim every next in result { next.splits_left(book) < branch.splits_left(book) }
+  claim result.sum(next => weight(next.splits_left(book))) < weight(branch.splits_left(book)) by {
+    parts_weigh_less(book, branch, result)
+  }
 
   tests = book.tables[table].map(rule => branch.rewrites.originals_matching(rule.when))
   parts = branch.inputs.split(tests)

@@ -77,9 +77,7 @@ fn complete(chosen: [Int], bounds: Bounds, threats: [Pattern], hint: [Int]) -> A
       :dead_end(sides) => {
         // If this field's value made no difference, an earlier field is to blame.
         if bounds.sides[field].is_within(sides[field]) { return :dead_end(sides[..field]) }
-        spec before = untried
         untried = untried.without(sides[field])
-        proof spans.has_fewer_members(untried, before, value)
         reason = List.filled_by(field, earlier => reason[earlier].intersection(sides[earlier]))
       }
     }

@@ -32,7 +32,7 @@ pub spec fn Spans.member_count(self) -> Int {
   range_list(Int.min_value(), Int.max_value() + 1).count(n => @includes(n))
 }
 
-pub proof fn has_fewer_members(smaller: Spans, larger: Spans, missing: Int) {
+proof fn has_fewer_members(smaller: Spans, larger: Spans, missing: Int) {
   require every n: Int {
     if smaller.includes(n) { larger.includes(n) }
   }
@@ -187,6 +187,12 @@ pub fn Spans.complement(self) -> Spans {
 pub fn Spans.without(self, other: Spans) -> Spans {
   claim every n: Int {
     result.includes(n) == (@includes(n) and not other.includes(n))
+  }
+
+  claim every n: Int {
+    if @includes(n) and other.includes(n) { result.member_count() < @member_count() }
+  } by {
+    has_fewer_members(result, self, n)
   }
 
   @intersection(other.complement())

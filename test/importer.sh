@@ -1,0 +1,33 @@
+#!/bin/sh
+# A program that adds the package can prove that its own calls of it end. It goes over the package's
+# proofs again by stricter rules, so `stet prove` in this folder doesn't show that.
+set -eu
+
+package=$PWD
+folder=$(mktemp -d)
+trap 'rm -rf "$folder"' EXIT
+
+stet new "$folder/importer" tool empty >/dev/null
+cd "$folder/importer"
+rm -f src/main.tests
+stet add "$package" local/tabletrace
+cat >src/main.stet <<'END'
+must only panic explicitly
+
+import local/tabletrace { Field, Network, Row, Table }
+
+fn longest_loop(network: Network, start: Str) -> Int? {
+  claim terminates
+
+  loops = network.trace(start).loops()
+  loops.map(flow => network.run(start, flow.inputs.example()).path.size).max()
+}
+
+fn main() {
+  again = Table { name: "again", rows: [Row { then: :forward("again") }] }
+  network = Network([Field.number("n", 0, 9)], [again])
+  if longest_loop(network, "again") is some(hops) { Console.print("{hops}") }
+}
+END
+
+stet prove --thorough
