@@ -16,10 +16,14 @@
 5. A loop is reported when an input comes back to a table with all its fields the same, and only
    then.
 6. Every input that misses a table it's required to visit is reported, and no other is accused.
+7. A run and a trace always end, whatever loops my tables have.
+8. My fields, tables, tests and inputs are never refused if they're valid.
+9. The tests that a region gives me select exactly its inputs.
 
 ## Other rules
 - Entering a table counts as visiting it, even if no row matches there.
 - A loop's path stops before the repeated visit, and its outcome has that visit's earlier position.
+- If a caller shortens a loop's path so that it lacks that visit, the flow prints as "back to hop N".
 - Flows come in the order of their rows. At each table, inputs that loop come first, and those that
   match nothing come last.
 - A test may name numbers outside its field, which no input has. A name that isn't one of the

@@ -71,24 +71,40 @@ Regions, and the tests that you give `trace` and `bypassing`, are always about t
 An input loops when it's sent to a table that it has already entered with all its fields the same.
 
 ## What's proved
-The package turns names into numbers, and works on those. For any tables, whenever a call returns:
-- Each starting input is in exactly one flow, and no other input is in any.
-- Running any of a flow's inputs singly gives the flow's path and outcome.
-- That path takes the first matching row of each table. It ends as a loop at the first time that a
-  table and all the fields would repeat, and at no other time.
-- No region is empty, and the example that's kept for it is one of its inputs.
+These hold for any fields and tables, as you wrote them. meanings.stet says what a test, an
+assignment and a journey mean, and what counts as valid. The proofs are only as right as that file.
+- Every call ends, whatever loops the tables have. That doesn't say how soon.
+- Building a network, a run, a trace and each question fail exactly when what you pass isn't valid.
+- A run takes the first matching row of each table, and makes its assignments. It ends as a loop at
+  the first time that a table and all the fields would repeat, and at no other time. An input that's
+  said to loop really would be forwarded forever.
+- Each input that your tests select is in exactly one flow, and no other input is in any.
+- Running any of a flow's inputs singly succeeds, and gives the flow's path and outcome. It ends with
+  the flow's rewrites, and with its other fields unchanged.
+- A region's `has` says just which inputs it has, and its example is one of them. Its `within` and
+  `exceptions` select exactly those inputs, and `trace` accepts them.
+- `reaching`, `loops` and `unmatched` return exactly the flows with that outcome, in the report's
+  order. `endings` lists each row's ending once, so together they miss no flow.
 - The bypasses have every input of the report that's required to visit the table and neither does
-  nor is excused. They have no other input, and each keeps its flow's path and outcome.
+  nor is excused. They have no other input, and each keeps its flow's path, outcome and rewrites.
+- No index is ever out of range, and nothing overflows.
+
+A call can still run out of memory, and then it returns nothing. Running out of stack isn't ruled out
+either, except in `run`: finding an example recurses once for each field, and joining a list of
+ranges recurses each time that it halves the list.
+
+`stet add` still reports one guard, for recursion, and three loops. It doesn't count the proofs that
+those loops end, which `stet prove deps` checks. You can put `claim terminates` on your own function
+that traces or runs, but a program-wide `must terminate` is refused for two of the loops.
 
 ## What's only tested
-These are compared with a separate model that follows every input singly, on 2,000 random networks:
-- Turning named fields, tests, rows and starting sets into numbers, and turning examples, rewrites
-  and regions back into names.
-- Picking flows by their outcome, that an example is the least input, and that no path is reported
-  twice.
+Whole reports are compared with a separate model that follows every input singly, on 2,000 random
+networks with random fields and starting tables. That also covers these, which aren't proved:
+- The order of flows, and that no path is reported twice.
+- That an example is its region's least input.
 
-Refusing bad tables and the wording of text are tested by examples. It isn't proved that a call
-ends, or that it never panics. Indexes that the compiler can't prove are checked as they run.
+Which `Problem` a mistake gives, that a region's description is short, and the wording of text are
+tested by examples.
 
 ## Time and memory
 The width of a range costs nothing. What counts is the number of paths, and the square of a table's
@@ -102,7 +118,8 @@ rows and of a path's length. test/large.stet times these, here on one core of an
 | 5 tables of 200 rows that rewrite 12 fields and forward to each other | 92,768 | 4 s |
 | A loop of 4,096 hops | 1 | 0.2 s |
 
-The whole run peaks at 230 MB.
+The whole run peaks at 230 MB. Memory also grows with the square of the number of fields: a trace on
+1,000 takes 13 MB, and one on 10,000 takes 1.2 GB.
 
 The package sets no limit, and some small networks are too much for it. Thirty tables that each
 split the inputs in two have a billion paths. Deciding whether any input gets past a list of rows is
