@@ -23,7 +23,7 @@
 ## Other rules
 - Entering a table counts as visiting it, even if no row matches there.
 - A loop's path stops before the repeated visit, and its outcome has that visit's earlier position.
-- If a caller shortens a loop's path so that it lacks that visit, the flow prints as "back to hop N".
+- If a caller cuts that visit out of a flow's path, the flow prints as "back to hop N".
 - Flows come in the order of their rows. At each table, inputs that loop come first, and those that
   match nothing come last.
 - A test may name numbers outside its field, which no input has. A name that isn't one of the
