@@ -44,7 +44,7 @@ pub spec fn Network.is_valid(self, visit: Visit) -> Bool {
 }
 
 pub fn Network.new(fields: [Field], tables: [Table]) -> Network fails Problem {
-  claim never panics except ["deep recursion"]
+  claim never panics
   claim succeeds == (are_valid_fields(fields) and are_valid_tables(fields, tables))
   claim if succeeds {
     result.declared_fields() == fields and result.declared_tables == tables

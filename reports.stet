@@ -58,7 +58,7 @@ pub fn Network.trace(self, start: Str, within: [Test] = [], exceptions: [List<Te
   }
 
   claim terminates
-  claim never panics except ["deep recursion"]
+  claim never panics
 
   // Each starting input is in exactly one flow, and no other input is in any.
   claim if succeeds {
@@ -183,7 +183,7 @@ pub proof fn no_flow_is_overlooked(report: Report) {
 // Looping or matching nothing is no excuse.
 pub fn Report.bypassing(self, table: Str, within: [Test] = [], excused: [Text] = []) -> List<Flow>
     fails Problem {
-  claim never panics except ["deep recursion"]
+  claim never panics
   claim succeeds
     == (has_table(@declared_tables, table)
       and are_valid_tests(@declared_fields(), within)

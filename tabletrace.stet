@@ -8,7 +8,7 @@
 pub module
 
 must terminate
-must only panic explicitly
+must not panic
 
 part descriptions, fields, meanings, networks, problems, proofs/agreement, reports, rules
 
