@@ -87,15 +87,14 @@ assignment and a journey mean, and what counts as valid. The proofs are only as 
   order. `endings` lists each row's ending once, so together they miss no flow.
 - The bypasses have every input of the report that's required to visit the table and neither does
   nor is excused. They have no other input, and each keeps its flow's path, outcome and rewrites.
-- No index is ever out of range, and nothing overflows.
+- Nothing panics: no index is out of range, no sum overflows, and nothing recurses.
 
-A call can still run out of memory, and then it returns nothing. Running out of stack isn't ruled out
-either, except in `run`: finding an example recurses once for each field, and joining a list of
-ranges recurses each time that it halves the list.
+A call can still run out of memory, and then it returns nothing.
 
-`stet add` still reports one guard, for recursion, and three loops. It doesn't count the proofs that
-those loops end, which `stet prove deps` checks. You can put `claim terminates` on your own function
-that traces or runs, but a program-wide `must terminate` is refused for two of the loops.
+`stet add` still reports three loops. It doesn't count the proofs that they end, which
+`stet prove deps` checks. You can put `claim terminates` and `claim never panics` on your own function
+that traces or runs. But a program that traces can't yet say `must terminate` or `must not panic` as
+a whole, since those lines refuse the same code that the claims accept.
 
 ## What's only tested
 Whole reports are compared with a separate model that follows every input singly, on 2,000 random
@@ -118,8 +117,8 @@ rows and of a path's length. test/large.stet times these, here on one core of an
 | 5 tables of 200 rows that rewrite 12 fields and forward to each other | 92,768 | 4 s |
 | A loop of 4,096 hops | 1 | 0.2 s |
 
-The whole run peaks at 230 MB. Memory also grows with the square of the number of fields: a trace on
-1,000 takes 13 MB, and one on 10,000 takes 1.2 GB.
+The whole run peaks at 230 MB. Each flow keeps a set of values for every field, and up to one
+exception for each row that it has passed. A trace of one row on 100,000 fields takes 50 MB.
 
 The package sets no limit, and some small networks are too much for it. Thirty tables that each
 split the inputs in two have a billion paths. Deciding whether any input gets past a list of rows is

@@ -3,13 +3,30 @@
 //
 // It chooses a value for one field after another. When a choice leads nowhere, it learns which
 // other choices would fail for the same reason, and skips them all. So it never counts through a
-// range, and doesn't try the combinations of fields that have nothing to do with a dead end.
+// range, and doesn't try the combinations of fields that have nothing to do with a dead end. Its
+// choices are kept in a list, since there may be more fields than the stack has room for.
 import ./patterns { Bounds, Pattern, all_admit, any_matches }
 import ./spans { Spans }
 
+// The choice of one field's value, once the fields before it have theirs.
+data Choice {
+  field: Size,
+
+  // The excluded patterns that the earlier values haven't escaped.
+  threats: List<Pattern>,
+
+  // The hint's value, as long as the earlier values have all followed the hint.
+  hinted: Int?,
+  untried: Spans,
+
+  // While the earlier fields are in these sets, the values that have been tried lead nowhere. It's
+  // empty until the first dead end, so that a choice's size doesn't depend on how many came before.
+  reason: List<Spans>,
+}
+
 // A dead end has a set for each field that's been chosen so far, which includes the chosen value.
 // However those fields are chosen from their sets, the rest can't be filled in.
-type Answer = found(List<Int>) | dead_end(List<Spans>)
+type Stage = choosing(Choice) | dead_end(List<Spans>) | found
 
 // Returns the least such input, comparing the first field first. If the caller knows that none is
 // less than some input, passing that as the hint saves going over the same dead ends again. A wrong
@@ -22,68 +39,101 @@ pub fn least_input(bounds: Bounds, excluded: [Pattern], hint: [Int] = []) -> Lis
 
   claim terminates
 
-  :found(input) = complete([], bounds, excluded, hint) else return none
-  input
-}
+  var chosen = List<Int>(), choices = List<Choice>()
+  var stage = stage_after(proof_only(excluded), bounds, chosen, copy excluded, hint.get(0))
+  loop {
+    invariant choices.size == chosen.size and chosen.size <= bounds.sides.size
+    invariant every field, value in chosen { bounds.sides[field].includes(value) }
+    invariant every field, choice in choices {
+      choice.is_sound(bounds, excluded, chosen[..field]) and choice.untried.includes(chosen[field])
+    }
 
-// The threats are the excluded patterns that the chosen values haven't yet escaped. The hint is
-// empty once a choice has departed from it.
-fn complete(chosen: [Int], bounds: Bounds, threats: [Pattern], hint: [Int]) -> Answer {
-  proved require chosen.size <= bounds.sides.size
-    and starts_within(chosen, bounds.sides[..chosen.size])
-  proved require every threat in threats { admits_all(threat, chosen) }
-  claim if result is :found(input) {
-    bounds.includes(input) and chosen.is_prefix_of(input) and not any_matches(threats, input)
-  }
+    invariant stage.is_sound(bounds, excluded, chosen)
 
-  claim if result is :dead_end(sides) {
-    sides.size == chosen.size and starts_within(chosen, sides) and every input: List<Int> {
-      if bounds.includes(input) and starts_within(input, sides) { any_matches(threats, input) }
+    decreases choices.sum(choice => choice.steps_left(bounds)) + stage.steps_left(bounds)
+
+    stage = match take stage {
+      :found => return chosen
+      :choosing(choice) => if choice.next_value() is some(value) {
+        proof trying_takes_a_step(choice, bounds, value)
+        threats = choice.threats.filter(threat => admits(threat, choice.field, value))
+        hinted = if choice.hinted == value { hint.get(choice.field + 1) } else { none }
+        chosen.push(value)
+        choices.push(choice)
+        stage_after(proof_only(excluded), bounds, chosen, threats, hinted)
+      } else {
+        :dead_end(choice.exhausted())
+      }
+      :dead_end(sides) => {
+        choice = try choices.pop()
+        _ = chosen.pop()
+        choice.after_dead_end(bounds, sides)
+      }
     }
   }
+}
 
-  decreases bounds.sides.size - chosen.size
+fn stage_after(
+  excluded: ProofOnly<List<Pattern>>,
+  bounds: Bounds,
+  chosen: [Int],
+  take threats: List<Pattern>,
+  hinted: Int?,
+) -> Stage {
+  proved require chosen.size <= bounds.sides.size and are_threats(threats, excluded, chosen)
+  claim result.is_sound(bounds, excluded, chosen)
+  claim result.steps_left(bounds) <= steps_to_fill(bounds.sides.size - chosen.size)
 
   field = chosen.size
   if threats.first_where(threat => threat.matches(chosen)) is some(threat) {
     return :dead_end(sides_of(threat, field))
   }
 
-  if field == bounds.sides.size { return :found(chosen) }
+  if field == bounds.sides.size { return :found }
+  :choosing(Choice { field, threats, hinted, untried: bounds.sides[field], reason: [] })
+}
 
-  floor = hint.get(field) else Int.min_value()
-  var untried = bounds.sides[field], reason = List.filled(field, spans.everything())
-  while (untried.least_from(floor) else untried.least()) is some(value) {
-    invariant reason.size == field and starts_within(chosen, reason)
-    invariant every n: Int {
-      if untried.includes(n) { bounds.sides[field].includes(n) }
-    }
+fn Choice.next_value(self) -> Int? {
+  @untried.least_from(@hinted else Int.min_value()) else @untried.least()
+}
 
-    invariant every input: List<Int> {
-      if bounds.includes(input)
-          and starts_within(input, reason)
-          and not untried.includes(input[field]) {
-        any_matches(threats, input)
-      }
-    }
+// The dead end that the earlier fields are in, once no value is left to try.
+fn Choice.exhausted(take self) -> List<Spans> {
+  var sides = take @reason
+  sides.grow_to(@field, spans.everything())
+  sides
+}
 
-    decreases untried.member_count()
-
-    remaining = threats.filter(threat => admits(threat, field, value))
-
-    // allow(deep-input): there's one level for each field.
-    match complete(chosen + [value], bounds, remaining, if value == floor { hint } else { [] }) {
-      :found(input) => return :found(input)
-      :dead_end(sides) => {
-        // If this field's value made no difference, an earlier field is to blame.
-        if bounds.sides[field].is_within(sides[field]) { return :dead_end(sides[..field]) }
-        untried = untried.without(sides[field])
-        reason = List.filled_by(field, earlier => reason[earlier].intersection(sides[earlier]))
-      }
+// Gives up the values that the dead end rules out.
+fn Choice.after_dead_end(take self, bounds: Bounds, take sides: List<Spans>) -> Stage {
+  proved require sides.size == @field + 1 and @field < bounds.sides.size
+  claim every excluded: List<Pattern>, chosen: List<Int>, value: Int {
+    if (old self).is_sound(bounds, excluded, chosen)
+        and (old @untried).includes(value)
+        and is_dead_end(old sides, bounds, excluded, chosen + [value]) {
+      result.is_sound(bounds, excluded, chosen)
     }
   }
 
-  :dead_end(reason)
+  claim every value: Int {
+    if (old @untried).includes(value) and (old sides)[old @field].includes(value) {
+      result.steps_left(bounds) < (old self).steps_left(bounds)
+    }
+  }
+
+  ruled_out = sides.remove(@field)
+
+  // If this field's value made no difference, an earlier field is to blame.
+  if bounds.sides[@field].is_within(ruled_out) { return :dead_end(sides) }
+  reason = List.filled_by(@field, earlier => {
+    if @reason.get(earlier) is some(side) {
+      side.intersection(sides[earlier])
+    } else {
+      sides[earlier]
+    }
+  })
+
+  :choosing(Choice { ..self, untried: @untried.without(ruled_out), reason })
 }
 
 // Whether an input that has this value in this field could match the pattern.
@@ -112,6 +162,84 @@ spec fn starts_within(input: [Int], sides: [Spans]) -> Bool {
   sides.size <= input.size and every field, side in sides { side.includes(input[field]) }
 }
 
-spec fn admits_all(pattern: Pattern, chosen: [Int]) -> Bool {
-  every field, value in chosen { all_admit(pattern.conditions.value, field, value) }
+// The threats are among the excluded patterns, and an input that starts with the chosen values has
+// escaped the others.
+spec fn are_threats(threats: [Pattern], excluded: [Pattern], chosen: [Int]) -> Bool {
+  every input: List<Int> {
+    (if any_matches(threats, input) { any_matches(excluded, input) })
+      and if chosen.is_prefix_of(input) and any_matches(excluded, input) {
+        any_matches(threats, input)
+      }
+  }
+}
+
+spec fn Choice.is_sound(self, bounds: Bounds, excluded: [Pattern], chosen: [Int]) -> Bool {
+  opaque
+  @field == chosen.size
+    and @field < bounds.sides.size
+    and are_threats(@threats, excluded, chosen)
+    and starts_within(chosen, @reason)
+    and (every n: Int {
+      if @untried.includes(n) { bounds.sides[@field].includes(n) }
+    })
+    and every input: List<Int> {
+      if bounds.includes(input)
+          and starts_within(input, @reason)
+          and not @untried.includes(input[@field]) {
+        any_matches(excluded, input)
+      }
+    }
+}
+
+spec fn Stage.is_sound(self, bounds: Bounds, excluded: [Pattern], chosen: [Int]) -> Bool {
+  match self {
+    :found => chosen.size == bounds.sides.size and not any_matches(excluded, chosen)
+    :choosing(choice) => choice.is_sound(bounds, excluded, chosen)
+    :dead_end(sides) => is_dead_end(sides, bounds, excluded, chosen)
+  }
+}
+
+spec fn is_dead_end(sides: [Spans], bounds: Bounds, excluded: [Pattern], chosen: [Int]) -> Bool {
+  sides.size == chosen.size and starts_within(chosen, sides) and every input: List<Int> {
+    if bounds.includes(input) and starts_within(input, sides) { any_matches(excluded, input) }
+  }
+}
+
+// The rest of this file shows that the search ends, even if it tries every value of every field.
+
+spec fn steps_to_fill(field_count: Int) -> Int {
+  opaque
+
+  claim result >= 0
+
+  if field_count <= 0 { 0 } else { (1 << 64) * (steps_to_fill(field_count - 1) + 2) + 1 }
+}
+
+spec fn Choice.steps_for_a_value(self, bounds: Bounds) -> Int {
+  steps_to_fill(bounds.sides.size - @field - 1) + 2
+}
+
+// The steps that are left once the value that's being tried has led to a dead end.
+spec fn Choice.steps_left(self, bounds: Bounds) -> Int {
+  claim result >= 0
+
+  max(@untried.member_count() - 1, 0) * @steps_for_a_value(bounds) + 2
+}
+
+spec fn Stage.steps_left(self, bounds: Bounds) -> Int {
+  claim result >= 0
+
+  :choosing(choice) = self else return 0
+  choice.untried.member_count() * choice.steps_for_a_value(bounds) + 1
+}
+
+proof fn trying_takes_a_step(choice: Choice, bounds: Bounds, value: Int) {
+  require choice.untried.includes(value)
+  claim choice.steps_left(bounds) + steps_to_fill(bounds.sides.size - choice.field - 1)
+    < Stage.choosing(choice).steps_left(bounds)
+
+  spans.has_a_member(choice.untried, value)
+  each_value = choice.steps_for_a_value(bounds)
+  count = choice.untried.member_count()
+  prove (count - 1) * each_value + each_value == count * each_value
 }

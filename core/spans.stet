@@ -27,9 +27,16 @@ pub spec fn Spans.includes(self, value: Int) -> Bool {
 pub spec fn Spans.member_count(self) -> Int {
   opaque
 
-  claim result >= 0
+  claim 0 <= result <= 1 << 64
 
   range_list(Int.min_value(), Int.max_value() + 1).count(n => @includes(n))
+}
+
+pub proof fn has_a_member(set: Spans, member: Int) {
+  require set.includes(member)
+  claim set.member_count() >= 1
+
+  prove range_list(Int.min_value(), Int.max_value() + 1)[member - Int.min_value()] == member
 }
 
 proof fn has_fewer_members(smaller: Spans, larger: Spans, missing: Int) {
@@ -76,12 +83,25 @@ pub fn union_of(spans: [Span]) -> Spans {
   claim every n: Int { result.includes(n) == any_includes(spans, n) }
   claim terminates
 
-  match spans {
-    [] => Spans { spans: Frozen.of([]) }
-    [span] => between(span.low, span.high)
-    // allow(deep-input): each level halves the list.
-    else => union_of(spans[..spans.size / 2]).union(union_of(spans[spans.size / 2..]))
+  var sorted = spans.filter(span => span.low <= span.high)
+  sorted.sort_by_int(span => span.low)
+  var joined = List<Span>()
+  for at, span in sorted {
+    invariant are_in_order(joined)
+    invariant every done in joined {
+      every later in sorted[at..] { done.low <= later.low }
+    }
+
+    invariant every n: Int { any_includes(joined, n) == any_includes(sorted[..at], n) }
+
+    if joined.last() is some(last) and (span.low <= last.high or span.low - 1 == last.high) {
+      joined[joined.size - 1].high = max(last.high, span.high)
+    } else {
+      joined.push(span)
+    }
   }
+
+  Spans { spans: Frozen.of(joined) }
 }
 
 pub fn Spans.has(self, value: Int) -> Bool {
@@ -196,12 +216,6 @@ pub fn Spans.without(self, other: Spans) -> Spans {
   }
 
   @intersection(other.complement())
-}
-
-fn Spans.union(self, other: Spans) -> Spans {
-  claim every n: Int { result.includes(n) == (@includes(n) or other.includes(n)) }
-
-  @complement().without(other).complement()
 }
 
 // Whether the set has any number of the span.

@@ -1,6 +1,6 @@
 #!/bin/sh
-# A program that adds the package can prove that its own calls of it end. It goes over the package's
-# proofs again by stricter rules, so `stet prove` in this folder doesn't show that.
+# A program that adds the package can prove that its own calls of it end, and don't panic. It goes
+# over the package's proofs again by stricter rules, so `stet prove` here doesn't show that.
 set -eu
 
 package=$PWD
@@ -18,6 +18,7 @@ import local/tabletrace { Field, Network, Row, Table }
 
 fn longest_loop(network: Network, start: Str) -> Int? {
   claim terminates
+  claim never panics
 
   loops = network.trace(start).loops()
   loops.map(flow => network.run(start, flow.inputs.example()).path.size).max()
