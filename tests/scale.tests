@@ -1,7 +1,8 @@
-// Networks that are large in one way, traced under limits on time and memory. Each limit is many
-// times what the work needs, and far below what it would need if it grew a power faster.
+// Networks that are large in one way, traced under limits on time and memory. A test counts time in
+// steps, so a slow machine makes no difference. Each limit is a few times what the work needs, and
+// well below what it would need if it grew a power faster.
 import random
-import tabletrace { Field, Network, Row, Table, Value, among }
+import tabletrace { Field, Network, Row, Table, Value, among, between }
 import tasks { Limits }
 
 fn numbered_fields(count: Size, high: Int) -> List<Field> {
@@ -37,4 +38,16 @@ test "a few rows on many fields take memory in step with the fields" {
   })
 
   expect agrees
+}
+
+test "addresses that are blocked on a range of ports don't slow down each port's row" {
+  blocked = List.filled_by(1000, i => Row {
+    when: [among("f0", [2 * i]), between("f1", 0, 9999)],
+    then: :finish("blocked"),
+  })
+
+  ports = List.filled_by(1000, port => Row { when: [among("f1", [port])], then: :finish("open") })
+  network = one_table(numbered_fields(2, 65_535), blocked + ports)
+  count = tasks.isolated(limits: Limits { cpu: :total(2s) }, () => network.trace("only").flows.size)
+  expect count == 2001
 }
