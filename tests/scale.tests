@@ -1,8 +1,8 @@
 // Networks that are large in one way, traced under limits on time and memory. A test counts time in
 // steps, so a slow machine makes no difference. Each limit is a few times what the work needs, and
 // well below what it would need if it grew a power faster.
-import random
-import tabletrace { Field, Network, Row, Table, Value, among, between }
+import random { Rng }
+import tabletrace { Field, Network, Row, Table, Test, Value, among, at_most, between }
 import tasks { Limits }
 
 fn numbered_fields(count: Size, high: Int) -> List<Field> {
@@ -50,4 +50,36 @@ test "addresses that are blocked on a range of ports don't slow down each port's
   network = one_table(numbered_fields(2, 65_535), blocked + ports)
   count = tasks.isolated(limits: Limits { cpu: :total(2s) }, () => network.trace("only").flows.size)
   expect count == 2001
+}
+
+type Width = single | narrow | nearly_all | whole
+
+fn some_test(edit rng: Rng, field: Str, width: Width) -> Test {
+  value = rng.between(1, 1_000_000)
+  match width {
+    :single => among(field, [value])
+    :narrow => between(field, value, value + 9)
+    :nearly_all => among(field, [2_000_000 - value]).negated()
+    :whole => at_most(field, 2_000_000 + value)
+  }
+}
+
+test "a set with many gaps costs no more for each of many exceptions than a plain range does" {
+  var rng = random.new(1)
+  widths: List<Width> = [each(Width.all), each(Width.all), each(Width.all)]
+
+  // A single or narrow test never passes 0, so with one of those the least input is easy to find.
+  if widths.all(width => width is :nearly_all | :whole) { return }
+  gaps = List.filled_by(4000, _ => rng.between(1, 1_000_000))
+  exceptions = List.filled_by(4000, _ => {
+    List.filled_by(3, field => some_test(edit rng, "f{field}", widths[field]))
+  })
+
+  network = one_table(numbered_fields(3, 2_000_000), [Row { then: :finish("done") }])
+  sizes = tasks.isolated(limits: Limits { cpu: :total(100ms) }, () => {
+    network.trace("only", [among("f0", gaps).negated()], exceptions).flows
+      .map(flow => "{flow}".size)
+  })
+
+  expect sizes.size == 1
 }
