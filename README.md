@@ -106,8 +106,9 @@ Which `Problem` a mistake gives, that a region's description is short, and the w
 tested by examples.
 
 ## Time and memory
-The width of a range costs nothing. What counts is the number of paths, and the square of a table's
-rows and of a path's length. test/large.stet times these, here on one core of an optimized build:
+The width of a range costs nothing. What usually counts is the number of paths, and the square of a
+table's rows and of a path's length. test/large.stet times these, here on one core of an optimized
+build:
 
 | Network | Flows | Time |
 |-|-:|-:|
@@ -122,5 +123,10 @@ exception for each row that it has passed. A trace of one row on 100,000 fields 
 
 The package sets no limit, and some small networks are too much for it. Thirty tables that each
 split the inputs in two have a billion paths. Deciding whether any input gets past a list of rows is
-NP-complete: 300 random rows on 40 yes-or-no fields take 3 s, and that grows exponentially with the
-fields. If you don't trust the tables, run the trace under a limit on its time and memory.
+NP-complete, and it's slowest for a row that earlier rows only hide between them:
+- On two fields, time can grow with the cube of the rows. 1,000 rows that are each hidden by 2,000
+  others take 7 s.
+- On many fields, it can grow exponentially. 300 random rows on 40 yes-or-no fields take 3 s. So do 66
+  rows on 20 fields, if they tie each field to the next, and each further field doubles that.
+
+If you don't trust the tables, run the trace under a limit on its time and memory.

@@ -1,6 +1,6 @@
 // The two simple shapes that a set of inputs can have. Here an input is a list of numbers, one for
 // each field.
-import ./spans { Spans }
+import ./spans { Span, Spans }
 
 pub data Condition { field: Size, values: Spans }
 
@@ -27,6 +27,10 @@ pub spec fn Bounds.includes(self, input: [Int]) -> Bool {
 
 pub spec fn any_matches(patterns: [Pattern], input: [Int]) -> Bool {
   any pattern in patterns { pattern.includes(input) }
+}
+
+pub spec fn any_holds(conditions: [Condition], input: [Int]) -> Bool {
+  any condition in conditions { condition.includes(input) }
 }
 
 pub spec fn is_match(candidate: Pattern?, input: [Int]) -> Bool {
@@ -94,15 +98,41 @@ pub fn Bounds.narrow(edit self, pattern: Pattern) {
   }
 }
 
-// Drops the inputs that meet the condition.
-pub fn Bounds.cut(edit self, condition: Condition) {
-  proved require condition.field < @sides.size
+// Drops the inputs that meet any of the conditions. Each side is only rebuilt once, since it may be
+// as long as the list of conditions.
+pub fn Bounds.cut(edit self, conditions: [Condition]) {
+  proved require every condition in conditions { condition.field < @sides.size }
   claim @sides.size == old @sides.size
   claim every input: List<Int> {
-    @includes(input) == ((old self).includes(input) and not condition.includes(input))
+    @includes(input) == ((old self).includes(input) and not any_holds(conditions, input))
   }
 
-  @sides[condition.field] = @sides[condition.field].without(condition.values)
+  var dropped = Map<Size, List<Span>>()
+  for at, condition in conditions {
+    invariant every field, _ in dropped { field < @sides.size }
+    invariant every input: List<Int> {
+      any_holds(conditions[..at], input) == any field, ranges in dropped {
+        field < input.size and spans.any_includes(ranges, input[field])
+      }
+    }
+
+    dropped.get_or_insert(condition.field, []).extend(condition.values.spans.value)
+  }
+
+  for field, ranges in dropped {
+    invariant @sides.size == old @sides.size
+    invariant every at, side in @sides {
+      every n: Int {
+        side.includes(n)
+          == ((old @sides)[at].includes(n)
+            and not (dropped.get(at) is some(cut)
+              and not _rest.has(at)
+              and spans.any_includes(cut, n)))
+      }
+    }
+
+    @sides[field] = @sides[field].without(spans.union_of(ranges))
+  }
 }
 
 // Whether the pattern has a condition that no input within the bounds meets.

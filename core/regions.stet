@@ -3,7 +3,7 @@
 // That's the shape of what reaches a row of a first-match table, so a region has at most one
 // exception for each row that it has passed. Cutting it into plain boxes could double its size at
 // every row.
-import ./patterns { Bounds, Pattern, all_fit, any_matches, is_match }
+import ./patterns { Bounds, Condition, Pattern, all_fit, any_holds, any_matches, is_match }
 import ./search
 
 // A region is never empty. Its example is its least input.
@@ -123,7 +123,7 @@ pub fn Region.without(take self, pattern: Pattern) -> Region? {
   }
 
   var bounds = take @bounds, exceptions = take @exceptions
-  if exclude(edit bounds, edit exceptions, pattern) {
+  if exclude(edit bounds, edit exceptions, [pattern]) {
     exceptions = simplify(edit bounds, exceptions)
   }
 
@@ -145,18 +145,20 @@ fn simplify(edit bounds: Bounds, exceptions: [Pattern]) -> List<Pattern> {
     is_in(bounds, result, input) == is_in(old bounds, exceptions, input)
   }
 
-  var kept = List<Pattern>(), has_shrunk = exclude_all(edit bounds, edit kept, exceptions)
+  var kept = List<Pattern>(), has_shrunk = exclude(edit bounds, edit kept, exceptions)
   while has_shrunk {
     decreases kept.size + Int(has_shrunk)
 
     again = replace(edit kept, [])
-    has_shrunk = exclude_all(edit bounds, edit kept, again)
+    has_shrunk = exclude(edit bounds, edit kept, again)
   }
 
   kept
 }
 
-fn exclude_all(edit bounds: Bounds, edit exceptions: List<Pattern>, patterns: [Pattern]) -> Bool {
+// Takes the patterns' inputs out, and returns whether the bounds shrank. They can stand for a
+// pattern when only one of its conditions is in doubt.
+fn exclude(edit bounds: Bounds, edit exceptions: List<Pattern>, patterns: [Pattern]) -> Bool {
   proved require all_fit(exceptions, bounds.sides.size) and all_fit(patterns, bounds.sides.size)
   claim bounds.sides.size == old bounds.sides.size and all_fit(exceptions, bounds.sides.size)
   claim exceptions.size + Int(result) <= old exceptions.size + patterns.size
@@ -165,31 +167,24 @@ fn exclude_all(edit bounds: Bounds, edit exceptions: List<Pattern>, patterns: [P
       == (is_in(old bounds, old exceptions, input) and not any_matches(patterns, input))
   }
 
-  var has_shrunk = false
-  for pattern in patterns {
-    if exclude(edit bounds, edit exceptions, pattern) { has_shrunk = true }
+  var cuts = List<Condition>()
+  for at, pattern in patterns {
+    invariant all_fit(exceptions, bounds.sides.size)
+    invariant every cut in cuts { cut.field < bounds.sides.size }
+    invariant exceptions.size + cuts.size <= old exceptions.size + at
+    invariant every input: List<Int> {
+      (is_in(bounds, exceptions, input) and not any_holds(cuts, input))
+        == (is_in(bounds, old exceptions, input) and not any_matches(patterns[..at], input))
+    }
+
+    if bounds.misses(pattern) { continue }
+    if bounds.only_doubt(pattern) is some(doubt) {
+      cuts.push(pattern.conditions[doubt])
+    } else {
+      exceptions.push(pattern)
+    }
   }
 
-  has_shrunk
-}
-
-// Takes the pattern's inputs out, and returns whether the bounds shrank. They can stand for a
-// pattern when only one of its conditions is in doubt.
-fn exclude(edit bounds: Bounds, edit exceptions: List<Pattern>, pattern: Pattern) -> Bool {
-  proved require all_fit(exceptions, bounds.sides.size) and pattern.fits(bounds.sides.size)
-  claim exceptions.size + Int(result) <= old exceptions.size + 1
-  claim bounds.sides.size == old bounds.sides.size and all_fit(exceptions, bounds.sides.size)
-  claim every input: List<Int> {
-    is_in(bounds, exceptions, input)
-      == (is_in(old bounds, old exceptions, input) and not pattern.includes(input))
-  }
-
-  if bounds.misses(pattern) { return false }
-  if bounds.only_doubt(pattern) is some(at) {
-    bounds.cut(pattern.conditions[at])
-    return true
-  }
-
-  exceptions.push(pattern)
-  false
+  bounds.cut(cuts)
+  not cuts.is_empty()
 }

@@ -144,7 +144,23 @@ pub fn Spans.is_within(self, other: Spans) -> Bool {
     if result and @includes(n) { other.includes(n) }
   }
 
-  @spans.all(span => other.covers(span))
+  // This passes over all the spans that one of the other's covers, so a short list is quick to
+  // compare with a long one.
+  var at = 0
+  while @spans.get(at) is some(mine) {
+    invariant 0 <= at <= @spans.size
+    invariant every n: Int {
+      if any_includes(@spans[..at], n) { other.includes(n) }
+    }
+
+    decreases @spans.size - at
+
+    cover = other.spans.get(other.first_reaching(mine.high)) else return false
+    if cover.low > mine.low { return false }
+    at = @spans.partition_point(span => span.high <= cover.high)
+  }
+
+  true
 }
 
 pub fn Spans.intersection(self, other: Spans) -> Spans {
@@ -225,15 +241,6 @@ fn Spans.touches(self, span: Span) -> Bool {
   }
 
   @spans.get(@first_reaching(span.low)) is some(mine) and mine.low <= span.high
-}
-
-// Whether the set has every number of the span.
-fn Spans.covers(self, span: Span) -> Bool {
-  claim every n: Int {
-    if result and span.low <= n <= span.high { @includes(n) }
-  }
-
-  @spans.get(@first_reaching(span.high)) is some(mine) and mine.low <= span.low
 }
 
 // The position of the first span that doesn't end before the value.
