@@ -2,7 +2,7 @@
 // steps, so a slow machine makes no difference. Each limit is a few times what the work needs, and
 // well below what it would need if it grew a power faster.
 import random { Rng }
-import tabletrace { Field, Network, Row, Table, Test, Value, among, at_most, between }
+import tabletrace { Field, Network, Row, Table, Test, Value, among, at_most, between, one_of }
 import tasks { Limits }
 
 fn numbered_fields(count: Size, high: Int) -> List<Field> {
@@ -82,4 +82,17 @@ test "a set with many gaps costs no more for each of many exceptions than a plai
   })
 
   expect sizes.size == 1
+}
+
+fn numbered_names(count: Size) -> List<Text> { List.filled_by(count, i => "n{i}") }
+
+test "a table with a row for each of 5,000 names is quick to print" {
+  names = numbered_names(5000)
+  rows = names.map(name => Row { when: [one_of("town", [name])], then: :finish("done") })
+  report = one_table([Field.choice("town", names)], rows).trace("only")
+  printed = tasks.isolated(limits: Limits { cpu: :total(50ms) }, () => {
+    report.flows.map(flow => "{flow.inputs}")
+  })
+
+  expect printed == names.map(name => "town is {name}")
 }
