@@ -96,3 +96,25 @@ test "a table with a row for each of 5,000 names is quick to print" {
 
   expect printed == names.map(name => "town is {name}")
 }
+
+// Passes a few of the names, or all but a few.
+fn some_names(edit rng: Rng, field: Str, names: [Text]) -> Test {
+  few = one_of(field, List.filled_by(rng.between(1, 3), _ => names[rng.below(names.size)]))
+  if rng.chance(0.5) { few.negated() } else { few }
+}
+
+test "describing a region takes no memory for the names that it doesn't list" {
+  var rng = random.new(each(0..8))
+  names = numbered_names(20_000)
+  rows = List.filled_by(4, _ => Row {
+    when: [some_names(edit rng, "from", names), some_names(edit rng, "to", names)],
+    then: :finish("done"),
+  })
+
+  report = one_table([Field.choice("from", names), Field.choice("to", names)], rows).trace("only")
+  sizes = tasks.isolated(limits: Limits { memory: 128 << 10 }, () => {
+    report.flows.map(flow => "{flow.inputs}".size)
+  })
+
+  expect sizes.all(size => size < 1000)
+}
