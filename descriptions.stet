@@ -82,10 +82,10 @@ fn Column.test_for(self, passing: Spans) -> Test {
     if @declared.includes(value) { result.accepts(value) == passing.includes(@code_of(value)) }
   }
 
-  listed = @values_of(@domain.intersection(passing))
-  others = @values_of(@domain.without(passing))
-  is_negated = others.item_count() < listed.item_count()
-  Test { field: @field, values: if is_negated { others } else { listed }, is_negated }
+  listed = @domain.intersection(passing)
+  others = @domain.without(passing)
+  is_negated = @item_count(others) < @item_count(listed)
+  Test { field: @field, values: @values_of(if is_negated { others } else { listed }), is_negated }
 }
 
 fn Column.values_of(self, codes: Spans) -> Values {
@@ -114,11 +114,10 @@ fn Column.values_of(self, codes: Spans) -> Values {
   :names(names)
 }
 
-fn Values.item_count(self) -> Size {
-  match self {
-    :numbers(ranges) => ranges.size
-    :names(names) => names.size
-  }
+// How many ranges or names it would take to list these codes.
+fn Column.item_count(self, codes: Spans) -> i128 {
+  if not @is_choice() { return codes.spans.size }
+  codes.spans.sum(span => i128(span.high) - span.low + 1)
 }
 
 fn range_text(range: Range) -> Text {
