@@ -19,12 +19,17 @@ pub data Field { name: Text, values: Values }
 pub data Test { field: Text, values: Values, is_negated: Bool = false }
 
 pub fn Field.number(name: Str, low: Int, high: Int) -> Field {
-  claim every n: Int { result.values.includes(:number(n)) == (low <= n <= high) }
+  claim result.name == name and result.is_valid() == (low <= high)
+  claim every value: Value {
+    result.values.includes(value) == (value is :number(n) and low <= n <= high)
+  }
 
   Field { name, values: :numbers([Range { low, high }]) }
 }
 
 pub fn Field.choice(name: Str, take names: List<Text>) -> Field {
+  claim result.name == name and result.values == :names(old names)
+
   Field { name, values: :names(names) }
 }
 
@@ -32,6 +37,9 @@ pub fn Field.choice(name: Str, take names: List<Text>) -> Field {
 pub fn between(field: Str, low: Int, high: Int) -> Test {
   claim result.field == field
   claim every n: Int { result.accepts(:number(n)) == (low <= n <= high) }
+  claim every declared: Values {
+    result.values.suit(declared) == (declared is :numbers(_) and low <= high)
+  }
 
   Test { field, values: :numbers([Range { low, high }]) }
 }
@@ -39,6 +47,7 @@ pub fn between(field: Str, low: Int, high: Int) -> Test {
 pub fn at_least(field: Str, low: Int) -> Test {
   claim result.field == field
   claim every n: Int { result.accepts(:number(n)) == (n >= low) }
+  claim every declared: Values { result.values.suit(declared) == (declared is :numbers(_)) }
 
   between(field, low, Int.max_value())
 }
@@ -46,6 +55,7 @@ pub fn at_least(field: Str, low: Int) -> Test {
 pub fn at_most(field: Str, high: Int) -> Test {
   claim result.field == field
   claim every n: Int { result.accepts(:number(n)) == (n <= high) }
+  claim every declared: Values { result.values.suit(declared) == (declared is :numbers(_)) }
 
   between(field, Int.min_value(), high)
 }
@@ -53,6 +63,7 @@ pub fn at_most(field: Str, high: Int) -> Test {
 pub fn among(field: Str, numbers: [Int]) -> Test {
   claim result.field == field
   claim every n: Int { result.accepts(:number(n)) == numbers.has(n) }
+  claim every declared: Values { result.values.suit(declared) == (declared is :numbers(_)) }
 
   Test { field, values: :numbers(numbers.map(n => Range { low: n, high: n })) }
 }
@@ -60,12 +71,16 @@ pub fn among(field: Str, numbers: [Int]) -> Test {
 pub fn one_of(field: Str, take names: List<Text>) -> Test {
   claim result.field == field
   claim every name: Text { result.accepts(:name(name)) == names.has(name) }
+  claim every declared: Values {
+    result.values.suit(declared)
+      == (declared is :names(choices) and every name in names { choices.has(name) })
+  }
 
   Test { field, values: :names(names) }
 }
 
 pub fn Test.negated(self) -> Test {
-  claim result.field == @field
+  claim result.field == @field and result.values == @values
   claim every value: Value { result.accepts(value) != @accepts(value) }
 
   Test { ..self, is_negated: not @is_negated }
