@@ -169,9 +169,6 @@ fn exclude(edit bounds: Bounds, edit exceptions: List<Pattern>, patterns: [Patte
 
   var cuts = List<Condition>()
   for at, pattern in patterns {
-    invariant all_fit(exceptions, bounds.sides.size)
-    invariant every cut in cuts { cut.field < bounds.sides.size }
-    invariant exceptions.size + cuts.size <= old exceptions.size + at
     invariant every input: List<Int> {
       (is_in(bounds, exceptions, input) and not any_holds(cuts, input))
         == (is_in(bounds, old exceptions, input) and not any_matches(patterns[..at], input))

@@ -65,6 +65,7 @@ pub fn least_input(bounds: Bounds, excluded: [Pattern], hint: [Int] = []) -> Lis
         :dead_end(choice.exhausted())
       }
       :dead_end(sides) => {
+        // With no choice left to change, there's no such input.
         choice = try choices.pop()
         _ = chosen.pop()
         choice.after_dead_end(bounds, sides)
@@ -73,6 +74,7 @@ pub fn least_input(bounds: Bounds, excluded: [Pattern], hint: [Int] = []) -> Lis
   }
 }
 
+// Where the search stands once these values have been chosen.
 fn stage_after(
   excluded: ProofOnly<List<Pattern>>,
   bounds: Bounds,
@@ -239,7 +241,4 @@ proof fn trying_takes_a_step(choice: Choice, bounds: Bounds, value: Int) {
     < Stage.choosing(choice).steps_left(bounds)
 
   spans.has_a_member(choice.untried, value)
-  each_value = choice.steps_for_a_value(bounds)
-  count = choice.untried.member_count()
-  prove (count - 1) * each_value + each_value == count * each_value
 }

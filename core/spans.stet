@@ -87,7 +87,6 @@ pub fn union_of(spans: [Span]) -> Spans {
   sorted.sort_by_int(span => span.low)
   var joined = List<Span>()
   for at, span in sorted {
-    invariant are_in_order(joined)
     invariant every done in joined {
       every later in sorted[at..] { done.low <= later.low }
     }
@@ -149,6 +148,8 @@ pub fn Spans.is_within(self, other: Spans) -> Bool {
   var at = 0
   while @spans.get(at) is some(mine) {
     invariant 0 <= at <= @spans.size
+
+    // The spans that have been passed over are all covered.
     invariant every n: Int {
       if any_includes(@spans[..at], n) { other.includes(n) }
     }
