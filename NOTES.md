@@ -7,6 +7,9 @@
 - **Do fields need open-ended text?** SPEC.md only speaks of ranges and sets. A field is a whole
   number or one of a declared list of names, so that every region has a real example. A caller with
   open-ended text can add a name such as "other".
+- **Should a trace give up on a network that's too hard?** SPEC.md wants the entire starting set
+  accounted for, so it never does, and a few dozen rows can keep it busy for hours (see README.md).
+  The alternative is a limit on work that the caller passes, and a `Problem` when it's reached.
 
 ## What must always hold
 1. Every input that I start with is in a reported region, and no other input is.
@@ -31,3 +34,5 @@
 - A row that sets a field to two different values is refused, even if no input can reach it.
 - An empty starting set isn't an error, and gives a report with no flows.
 - Names are compared exactly, and tables and endings may share one.
+- Printed text doesn't quote names, so a choice named "not eu" reads like a negated test. `within` and
+  `exceptions` are exact.

@@ -87,7 +87,7 @@ assignment and a journey mean, and what counts as valid. The proofs are only as 
   order. `endings` lists each row's ending once, so together they miss no flow.
 - The bypasses have every input of the report that's required to visit the table and neither does
   nor is excused. They have no other input, and each keeps its flow's path, outcome and rewrites.
-- Nothing panics: no index is out of range, no sum overflows, and nothing recurses.
+- Nothing panics: no index is out of range, no sum overflows, and no input deepens the stack.
 
 A call can still run out of memory, and then it returns nothing.
 
@@ -103,7 +103,8 @@ networks with random fields and starting tables. That also covers these, which a
 - That an example is its region's least input.
 
 Which `Problem` a mistake gives, that a region's description is short, and the wording of text are
-tested by examples.
+tested by examples. No limit on time or memory is proved. tests/scale.tests sets some for many fields,
+for long sets with many exceptions, and for long lists of names.
 
 ## Time and memory
 The width of a range costs nothing. What usually counts is the number of paths, and the square of a
@@ -125,7 +126,7 @@ The package sets no limit, and some small networks are too much for it. Thirty t
 split the inputs in two have a billion paths. Deciding whether any input gets past a list of rows is
 NP-complete, and it's slowest for a row that earlier rows only hide between them:
 - On two fields, time can grow with the cube of the rows. 1,000 rows that are each hidden by 2,000
-  others take 7 s.
+  others take about 10 s.
 - On many fields, it can grow exponentially. 300 random rows on 40 yes-or-no fields take 3 s. So do 66
   rows on 20 fields, if they tie each field to the next, and each further field doubles that.
 
