@@ -154,11 +154,9 @@ pub fn Spans.is_within(self, other: Spans) -> Bool {
       if any_includes(@spans[..at], n) { other.includes(n) }
     }
 
-    decreases @spans.size - at
-
     cover = other.spans.get(other.first_reaching(mine.high)) else return false
     if cover.low > mine.low { return false }
-    at = @spans.partition_point(span => span.high <= cover.high)
+    at += 1 + @spans[at + 1..].partition_point(span => span.high <= cover.high)
   }
 
   true
