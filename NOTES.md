@@ -1,15 +1,7 @@
 # Notes
 
 ## Open questions
-- **Does an input bypass a required table if it's rejected, loops or matches nothing before it gets
-  there?** SPEC.md doesn't say. A missed bypass is worse than an extra one, so it does. A
-  requirement can excuse named endings, and each bypass carries its outcome.
-- **Do fields need open-ended text?** SPEC.md only speaks of ranges and sets. A field is a whole
-  number or one of a declared list of names, so that every region has a real example. A caller with
-  open-ended text can add a name such as "other".
-- **Should a trace give up on a network that's too hard?** SPEC.md wants the entire starting set
-  accounted for, so it never does, and a few dozen rows can keep it busy for hours (see README.md).
-  The alternative is a limit on work that the caller passes, and a `Problem` when it's reached.
+There are none.
 
 ## What must always hold
 1. Every input that I start with is in a reported region, and no other input is.
@@ -19,11 +11,21 @@
 5. A loop is reported when an input comes back to a table with all its fields the same, and only
    then.
 6. Every input that misses a table it's required to visit is reported, and no other is accused.
-7. A run and a trace always end, whatever loops my tables have.
+7. A run, a trace and a comparison always end, whatever loops my tables have.
 8. My fields, tables, tests and inputs are never refused if they're valid.
-9. The tests that a region gives me select exactly its inputs.
+9. The tests that a region gives me select exactly its inputs. A change's tests do that in each
+   version that allows its inputs.
+10. Each starting input that two versions treat differently is in exactly one change, with exactly
+    the kinds that are true of it. No other input is in any.
+11. If I run any input of a change singly, in each version that allows it, I get that version's
+    reported path, outcome and rewrites.
+12. Every new bypass is reported, and no other input is accused.
 
 ## Other rules
+- An input that stops before a required table bypasses it, whether it finishes, loops or matches
+  nothing, unless its ending is excused.
+- Fields have no open-ended text. A field is a whole number or one of a declared list of names.
+- Nothing gives up on a hard network, however long it takes.
 - Entering a table counts as visiting it, even if no row matches there.
 - A loop's path stops before the repeated visit, and its outcome has that visit's earlier position.
 - If a caller cuts that visit out of a flow's path, the flow prints as "back to hop N".
@@ -36,3 +38,12 @@
 - Names are compared exactly, and tables and endings may share one.
 - Printed text doesn't quote names, so a choice named "not eu" reads like a negated test. `within` and
   `exceptions` are exact.
+- Changes come in the order of the old version's flows, and then of the new's. Where one pair of
+  paths gives two, the one whose fields differ is first. A removed change comes last among those of
+  its old path, and added changes come after all others.
+- A change lists its kinds in the order outcome, route, fields.
+- A name to ignore that isn't a field is refused.
+- A change's region can be asked about any input whose values each belong to either version. If
+  neither version allows that whole input, it's in no change.
+- Where the versions give a field different values, a change's `within` lists the values that pass,
+  and never those that don't, since one version couldn't name the other's choices.
