@@ -97,7 +97,7 @@ type Column { field: Text, declared: ProofOnly<Values>, domain: Spans, names: Na
       and every n: Int { @domain.includes(n) == (0 <= n < choices.size) }
   }
 
-type Schema { declared: ProofOnly<List<Field>>, fields: Names, columns: List<Column> }
+type Schema { declared: List<Field>, fields: Names, columns: List<Column> }
   claim @fields.list.size == @columns.size and @declared.size == @columns.size
   claim every at, column in @columns {
     column.field == @fields.list[at]
@@ -167,6 +167,13 @@ fn Names.add(edit self, name: Str) -> Bool {
   @positions[name] = @list.size
   @list.push(name)
   true
+}
+
+// Leaves out each name that has come before.
+fn Names.of(list: [Text]) -> Names {
+  var names = Names {}
+  for name in list { _ = names.add(name) }
+  names
 }
 
 fn Column.new(field: Field) -> Column {
@@ -256,11 +263,7 @@ fn Schema.new(fields: [Field]) -> Schema {
     if not names.add(field.name) { fail Problem.duplicate_field(field.name) }
   }
 
-  Schema {
-    declared: proof_only(fields),
-    fields: names,
-    columns: fields.map(field => Column(field)),
-  }
+  Schema { declared: fields, fields: names, columns: fields.map(field => Column(field)) }
 }
 
 fn Schema.position(self, field: Str) -> Size {

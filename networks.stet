@@ -23,9 +23,9 @@ pub type Outcome = finished(Text) | unmatched | looped(Size)
 pub data Journey { path: List<Hop>, outcome: Outcome, fields: Input }
 
 // Tables that have been checked against their fields and each other. Its claims say that the
-// rulebook stands for the tables as they were declared, which only proofs keep.
+// rulebook stands for the tables as they were declared, which are kept for comparing versions.
 pub type Network {
-  pub readonly declared_tables: ProofOnly<List<Table>>,
+  pub readonly declared_tables: List<Table>,
   schema: Frozen<Schema>,
   tables: Names,
   endings: Names,
@@ -50,20 +50,17 @@ pub fn Network.new(fields: [Field], tables: [Table]) -> Network fails Problem {
     result.declared_fields() == fields and result.declared_tables == tables
   }
 
-  schema = Schema(fields)
+  Network.of(Frozen.of(Schema(fields)), tables)
+}
+
+fn Network.of(schema: Frozen<Schema>, tables: [Table]) -> Network {
   names = table_names(tables)
   endings = ending_names(tables)
-  rules = tables.map(table => rules_of(table, schema, names, endings))
+  rules = tables.map(table => rules_of(table, schema.value, names, endings))
 
   // allow(slow-guard): it's one more pass over the rules, for each network.
-  book = Rulebook { field_count: fields.size, tables: rules }
-  Network {
-    declared_tables: proof_only(tables),
-    schema: Frozen.of(schema),
-    tables: names,
-    endings,
-    book,
-  }
+  book = Rulebook { field_count: schema.columns.size, tables: rules }
+  Network { declared_tables: tables, schema, tables: names, endings, book }
 }
 
 // Follows one input from the table named `start`.

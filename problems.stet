@@ -17,6 +17,8 @@ pub type Problem =
   | unknown_table(Text)
   | unknown_ending(Text)
   | in_row(Text, Size, Problem)  // This has a table's name and the position of its row.
+  | unshared_field(Text)
+  | changed_kind(Text)
 
 Problem is Shown {
   fn text(self) -> Text {
@@ -37,6 +39,9 @@ Problem is Shown {
         :duplicate_table(table) => "there are two tables named {table}"
         :unknown_table(table) => "there's no table named {table}"
         :unknown_ending(ending) => "no row finishes with {ending}"
+        :unshared_field(field) => "only one version has a field named {field}"
+        :changed_kind(field) =>
+          "the field {field} is a number in one version and a choice in the other"
         :in_row(table, row, inner) => {
           places.add("in {Hop { table, row }}, ")
           problem = inner

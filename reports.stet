@@ -111,7 +111,7 @@ pub fn Network.trace(self, start: Str, within: [Test] = [], exceptions: [List<Te
 
   Report {
     flows: named,
-    declared_tables: @declared_tables,
+    declared_tables: proof_only(@declared_tables),
     schema: @schema,
     tables: @tables,
     endings: @endings,

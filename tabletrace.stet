@@ -10,7 +10,7 @@ pub module
 must terminate
 must not panic
 
-part descriptions, fields, meanings, networks, problems, proofs/agreement, reports, rules
+part descriptions, fields, meanings, networks, problems, proofs/agreement, reports, rules, versions
 
 import ./core/flows
 import ./core/patterns { Bounds, Condition, Pattern }
