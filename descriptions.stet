@@ -25,7 +25,16 @@ pub fn Region.within(self) -> List<Test> {
     }
 
     side = @members.bounds.sides[field]
-    if not column.domain.is_within(side) { tests.push(@schema.test_for(field, side)) }
+    nameable = @nameable.sides[field]
+    if not column.domain.is_within(nameable) {
+      // A negated test would pass the values that it can't name.
+      tests.push(Test {
+        field: column.field,
+        values: column.values_of(nameable.intersection(side)),
+      })
+    } else if not column.domain.is_within(side) {
+      tests.push(@test_for(field, side))
+    }
   }
 
   tests
@@ -57,33 +66,36 @@ fn Region.tests_for(self, exception: Pattern) -> List<Test> {
   var tests = List<Test>()
   for condition in exception.conditions.value {
     if @members.bounds.implies(condition) { continue }
-    tests.push(@schema.test_for(condition.field, condition.values))
+    tests.push(@test_for(condition.field, condition.values))
   }
 
   tests
 }
 
-fn Schema.test_for(self, field: Size, passing: Spans) -> Test {
-  proved require field < @columns.size
-  claim result.field == @declared[field].name and result.values.suit(@declared[field].values)
+fn Region.test_for(self, field: Size, passing: Spans) -> Test {
+  proved require field < @schema.columns.size
+  claim result.field == @schema.declared[field].name
+  claim result.values.suit(@schema.declared[field].values)
   claim every input: SpecInput {
-    if is_input(@declared, input) {
-      passes(result, input) == passing.includes(@codes_of(input)[field])
+    if is_input(@schema.declared, input) and @nameable.includes(@schema.codes_of(input)) {
+      passes(result, input) == passing.includes(@schema.codes_of(input)[field])
     }
   }
 
-  @columns[field].test_for(passing)
+  @schema.columns[field].test_for(passing, @nameable.sides[field])
 }
 
-// Lists the values that pass or those that don't, whichever is shorter.
-fn Column.test_for(self, passing: Spans) -> Test {
+// Lists the nameable values that pass or those that don't, whichever is shorter.
+fn Column.test_for(self, passing: Spans, nameable: Spans) -> Test {
   claim result.field == @field and result.values.suit(@declared)
   claim every value: Value {
-    if @declared.includes(value) { result.accepts(value) == passing.includes(@code_of(value)) }
+    if @declared.includes(value) and nameable.includes(@code_of(value)) {
+      result.accepts(value) == passing.includes(@code_of(value))
+    }
   }
 
-  listed = @domain.intersection(passing)
-  others = @domain.without(passing)
+  listed = nameable.intersection(passing)
+  others = nameable.without(passing)
   is_negated = @item_count(others) < @item_count(listed)
   Test { field: @field, values: @values_of(if is_negated { others } else { listed }), is_negated }
 }

@@ -40,3 +40,15 @@ test "exceptions are given as tests, and as text" {
   expect "{region}"
     == "grams is 1..=90, except (grams is 1..=9 and zone is home) or (grams is 70..=80 and zone is eu)"
 }
+
+test "a region's tests keep to the values that it may name, and still shut out the others" {
+  known: List<Test> = [at_most("grams", 90), one_of("zone", ["home", "world"])]
+  region = only_region(known, [[between("grams", 1, 9), one_of("zone", ["world"]).negated()]])
+  expect "{region}"
+    == "grams is 1..=90 and zone is not eu, except (grams is 1..=9 and zone is not world)"
+
+  var nameable = region.schema.everything()
+  nameable.narrow(region.schema.pattern(known))
+  expect "{Region { ..region, nameable: Frozen.of(nameable) }}"
+    == "grams is 1..=90 and zone is in \{home, world}, except (grams is 1..=9 and zone is home)"
+}

@@ -3,7 +3,14 @@
 part of tabletrace
 
 // A set of inputs, as they were before any table rewrote them. It's never empty.
-pub type Region { schema: Frozen<Schema>, members: regions.Region }
+pub type Region {
+  schema: Frozen<Schema>,
+  members: regions.Region,
+
+  // The values that its tests may name. A change's schema has the values of two versions, and a
+  // trace of one would refuse a choice that only the other has.
+  nameable: Frozen<Bounds>,
+}
   claim @members.bounds.sides.size == @schema.columns.size
   claim every codes: List<Int> {
     if @members.includes(codes) { @schema.can_decode(codes) }
@@ -91,6 +98,7 @@ pub fn Network.trace(self, start: Str, within: [Test] = [], exceptions: [List<Te
   }
 
   first = table_position(@tables, start)
+  nameable = Frozen.of(@schema.everything())
   var named = List<Flow>()
   if @schema.region(within, exceptions) is some(region) {
     found = flows.trace(@book, first, region)
@@ -105,7 +113,7 @@ pub fn Network.trace(self, start: Str, within: [Test] = [], exceptions: [List<Te
       }
 
       proof flows.route_is_shared(@book, first, flow)
-      named.push(@named_flow(proof_only(start), flow))
+      named.push(@named_flow(proof_only(start), flow, nameable))
     }
   }
 
@@ -223,7 +231,7 @@ pub fn Report.bypassing(self, table: Str, within: [Test] = [], excused: [Text] =
     if flow.path.any(hop => hop.table == table) { continue }
     if flow.outcome is :finished(ending) and excused.has(ending) { continue }
     members = flow.inputs.members.within(required) else continue
-    found.push(Flow { ..flow, inputs: Region { schema: flow.inputs.schema, members } })
+    found.push(Flow { ..flow, inputs: Region { ..flow.inputs, members } })
   }
 
   found
@@ -258,7 +266,12 @@ pub fn Region.example(self) -> Input {
   @schema.decode(@members.example)
 }
 
-fn Network.named_flow(self, start: ProofOnly<Text>, flow: flows.Flow) -> Flow {
+fn Network.named_flow(
+  self,
+  start: ProofOnly<Text>,
+  flow: flows.Flow,
+  nameable: Frozen<Bounds>,
+) -> Flow {
   proved require @tables.positions.get(start) is some(first) and every codes: List<Int> {
     if flow.inputs.includes(codes) {
       @schema.can_decode(codes) and flow.describes(@book, first, codes)
@@ -289,7 +302,7 @@ fn Network.named_flow(self, start: ProofOnly<Text>, flow: flows.Flow) -> Flow {
   }
 
   Flow {
-    inputs: Region { schema: @schema, members: flow.inputs },
+    inputs: Region { schema: @schema, members: flow.inputs, nameable },
     path: @named_path(flow.route.path),
     outcome: @named_outcome(flow.route.outcome),
     rewrites: @schema.named_rewrites(flow.rewrites),
