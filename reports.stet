@@ -26,9 +26,16 @@ pub spec fn Region.includes(self, input: SpecInput) -> Bool {
 // written to each field, and the other fields end as they began.
 pub data Flow { inputs: Region, path: List<Hop>, outcome: Outcome, rewrites: Map<Text, Value> }
 
-// The flow has the path and outcome that this first visit leads to, and the fields that it ends
-// with.
+// What a flow says of its inputs.
+pub data Course { path: List<Hop>, outcome: Outcome, rewrites: Map<Text, Value> }
+
 pub spec fn Flow.describes(self, tables: [Table], first: Visit) -> Bool {
+  Course { path: @path, outcome: @outcome, rewrites: @rewrites }.describes(tables, first)
+}
+
+// The course has the path and outcome that this first visit leads to, and the fields that it ends
+// with.
+pub spec fn Course.describes(self, tables: [Table], first: Visit) -> Bool {
   opaque
   first.leads_to(tables, @path, @outcome) and every field: Text {
     first.after(tables, @path.size).fields.get(field)
@@ -113,7 +120,9 @@ pub fn Network.trace(self, start: Str, within: [Test] = [], exceptions: [List<Te
       }
 
       proof flows.route_is_shared(@book, first, flow)
-      named.push(@named_flow(proof_only(start), flow, nameable))
+      Course { path, outcome, rewrites } = @named_course(proof_only(start), flow)
+      inputs = Region { schema: @schema, members: flow.inputs, nameable }
+      named.push(Flow { inputs, path, outcome, rewrites })
     }
   }
 
@@ -266,22 +275,16 @@ pub fn Region.example(self) -> Input {
   @schema.decode(@members.example)
 }
 
-fn Network.named_flow(
-  self,
-  start: ProofOnly<Text>,
-  flow: flows.Flow,
-  nameable: Frozen<Bounds>,
-) -> Flow {
+fn Network.named_course(self, start: ProofOnly<Text>, flow: flows.Flow) -> Course {
   proved require @tables.positions.get(start) is some(first) and every codes: List<Int> {
     if flow.inputs.includes(codes) {
       @schema.can_decode(codes) and flow.describes(@book, first, codes)
     }
   }
 
-  claim result.inputs.members == flow.inputs and identical(result.inputs.schema, @schema)
   claim @is_named(flow.route, result.path, result.outcome)
   claim every input: SpecInput {
-    if result.inputs.includes(input) {
+    if is_input(@declared_fields(), input) and flow.inputs.includes(@schema.codes_of(input)) {
       result.describes(@declared_tables, Visit { table: start, fields: input })
     }
   } by {
@@ -301,8 +304,7 @@ fn Network.named_flow(
     route_has_names(self, State { table: @tables.positions[start], fields: example }, flow.route)
   }
 
-  Flow {
-    inputs: Region { schema: @schema, members: flow.inputs, nameable },
+  Course {
     path: @named_path(flow.route.path),
     outcome: @named_outcome(flow.route.outcome),
     rewrites: @schema.named_rewrites(flow.rewrites),

@@ -10,7 +10,16 @@ pub module
 must terminate
 must not panic
 
-part descriptions, fields, meanings, networks, problems, proofs/agreement, reports, rules, versions
+part comparisons
+part descriptions
+part fields
+part meanings
+part networks
+part problems
+part proofs/agreement
+part reports
+part rules
+part versions
 
 import ./core/flows
 import ./core/patterns { Bounds, Condition, Pattern }

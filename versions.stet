@@ -8,17 +8,30 @@ data Version {
   network: Network,
   start: Size,
 
-  // The inputs that its own fields allow.
+  // Each of these has the inputs that its own fields allow.
   allowed: Pattern,
+  values: Frozen<Bounds>,
 }
 
 fn Version.new(network: Network, merged: Frozen<Schema>, start: Str) -> Version {
   widened = Network.of(merged, network.declared_tables)
-  Version {
-    start: table_position(widened.tables, start),
-    network: widened,
-    allowed: merged.pattern_of_inputs(network.schema.declared),
-  }
+  first = table_position(widened.tables, start)
+  allowed = merged.pattern_of_inputs(network.schema.declared)
+  var values = merged.everything()
+  values.narrow(allowed)
+  Version { network: widened, start: first, allowed, values: Frozen.of(values) }
+}
+
+fn Version.trace(self, take inputs: regions.Region) -> List<flows.Flow> {
+  flows.trace(@network.book, @start, inputs)
+}
+
+fn Version.course(self, flow: flows.Flow) -> Course {
+  @network.named_course(proof_only(@network.tables.list[@start]), flow)
+}
+
+fn Version.region(self, take members: regions.Region) -> Region {
+  Region { schema: @network.schema, members, nameable: @values }
 }
 
 // The fields keep their order, and so do the choices. Those that are new come last.

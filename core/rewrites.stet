@@ -43,6 +43,15 @@ pub fn Rewrites.followed_by(self, later: Rewrites) -> Rewrites {
   Rewrites(List.filled_by(size, field => later.get(field) else @get(field)))
 }
 
+// Leaves these fields as they began.
+pub fn Rewrites.apart_from(self, fields: Set<Int>) -> Rewrites {
+  Rewrites(List.filled_by(@constants.size, field => if fields.has(field) {
+    none
+  } else {
+    @get(field)
+  }))
+}
+
 // The original inputs that match the pattern once they're rewritten, or none if a constant fails
 // it.
 pub fn Rewrites.originals_matching(self, pattern: Pattern) -> Pattern? {

@@ -4,6 +4,10 @@ test "a constant replaces its own field and no other" {
   expect Rewrites([none, 7]).apply([1, 2, 3]) == [1, 7, 3]
 }
 
+test "a field that's left out keeps its original value" {
+  expect Rewrites([6, 7]).apart_from(Set.of([0, 2])).apply([1, 2, 3]) == [1, 7, 3]
+}
+
 test "each operation agrees with rewriting every input" (
   a: SmallRewrites,
   b: SmallRewrites,

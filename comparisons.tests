@@ -1,0 +1,111 @@
+import ./parcels { parcel }
+import ./post {
+  Post, customs, post, posting, with_eu, with_fields, with_first_row, with_stamp, without_customs,
+}
+
+fn changes_in(newer: Network) -> List<Change> { post().network().compare(newer, "intake").changes }
+
+fn summaries(changes: [Change]) -> List<Text> {
+  changes.map(change => "{change.inputs}: {change.kinds.map(kind => Text(kind.name)).join(", ")}")
+}
+
+fn paths(change: Change) -> Text {
+  "{change.before?.path else []} to {change.after?.path else []}"
+}
+
+test "declaring things in another order, and renumbering rows, changes nothing" {
+  fields = [Field.choice("zone", ["world", "home"]), Field.number("grams", 1, 30_000)]
+  reordered = Post { ..post(), fields, intake: [posting(50)] + post().intake }
+  expect changes_in(each(reordered, post()).network()).is_empty()
+}
+
+test "a wider row changes the route of some inputs, and the outcome of others" {
+  changes = changes_in(with_first_row(posting(150)))
+  expect summaries(changes) == [
+    "grams is 101..=150 and zone is world: route",
+    "grams is 101..=150 and zone is home: outcome",
+  ]
+
+  expect changes.map(paths) == ["[intake[1], customs[0]] to [intake[0]]", "[intake] to [intake[0]]"]
+  expect changes.map(change => change.before?.outcome) == [:finished("posted"), :unmatched]
+  expect changes.all(change => change.after?.outcome == :finished("posted"))
+}
+
+test "an assignment only changes the inputs that had another value, unless it's ignored" {
+  newer = with_first_row(Row { ..posting(100), set: [("zone", :name("home"))] })
+  expect summaries(changes_in(newer)) == ["grams is 1..=100 and zone is world: fields"]
+  expect post().network().compare(newer, "intake", ignored: ["zone"]).changes.is_empty()
+}
+
+test "one pair of paths gives two changes, if only some of its inputs' fields differ" {
+  changes = changes_in(with_stamp())
+  expect summaries(changes) == [
+    "grams is 1..=100 and zone is world: route, fields",
+    "grams is 1..=100 and zone is home: route",
+  ]
+
+  expect changes.all(change => paths(change) == "[intake[0]] to [intake[0], stamp[0]]")
+}
+
+test "any two loops are the same outcome, and an ignored field still counts for them" {
+  newer = Post { ..post(), others: [customs(2002)] }.network()
+  ignored: List<Text> = each([], ["grams"])
+  changes = post().network().compare(newer, "intake", ignored: ignored).changes
+  expect summaries(changes)
+    == ["grams is 2001 and zone is world: route", "grams is 2002 and zone is world: route"]
+  expect changes.map(change => change.before?.path.size) == [2, 4]
+  expect changes.map(change => change.after?.path.size) == [4, 2]
+}
+
+test "inputs that only one version allows are removed or added" {
+  changes = changes_in(with_eu())
+  expect summaries(changes) == [
+    "grams is 20001..=30000 and zone is world: removed",
+    "grams is 20001..=30000 and zone is home: removed",
+    "grams is 1..=100 and zone is eu: added",
+    "grams is 101..=20000 and zone is eu: added",
+  ]
+
+  expect changes.map(change => change.before?.outcome) == [:looped(2), :unmatched, none, none]
+  expect changes.map(change => change.after?.outcome)
+    == [none, none, :finished("posted"), :unmatched]
+
+  from_eu = post().network().compare(with_eu(), "intake", [one_of("zone", ["eu"])])
+  expect summaries(from_eu.changes) == summaries(changes[2..])
+}
+
+test "a change's region can be asked about an input of either version" {
+  changes = changes_in(with_eu())
+  expect changes.find_where(change => change.inputs.has(parcel(30_000, "home"))) == 1
+  expect changes.find_where(change => change.inputs.has(parcel(1, "eu"))) == 2
+  expect not changes.any(change => change.inputs.has(parcel(30_000, "eu")))
+  expect changes[0].inputs.has(parcel(1, "mars")) fails :unknown_value("zone", _)
+}
+
+test "a table that's taken out changes every route through it" {
+  expect summaries(changes_in(without_customs())) == [
+    "grams is 101..=2000 and zone is world: route",
+    "grams is 2001 and zone is world: outcome, route",
+    "grams is 2002..=30000 and zone is world: outcome, route",
+  ]
+}
+
+test "a comparison that makes no sense is refused" {
+  older = post().network()
+  mars = one_of("zone", ["mars"])
+  expect older.compare(with_eu(), "intake", [mars]) fails :unknown_value("zone", :name("mars"))
+  expect older.compare(with_eu(), "intake", exceptions: [[mars]]) fails :unknown_value("zone", _)
+  expect older.compare(older, "intake", ignored: ["Zone"]) fails :unknown_field("Zone")
+  expect older.compare(with_stamp(), "stamp") fails :unknown_table("stamp")
+  expect older.compare(without_customs(), "customs") fails :unknown_table("customs")
+
+  longer = with_fields(post().fields + [Field.number("stamps", 0, 9)])
+  expect older.compare(longer, "intake") fails :unshared_field("stamps")
+
+  numbered = Network(
+    [Field.number("grams", 1, 30_000), Field.number("zone", 0, 1)],
+    [Table { name: "intake", rows: [] }],
+  )
+
+  expect older.compare(numbered, "intake") fails :changed_kind("zone")
+}
