@@ -164,16 +164,37 @@ Region is Shown {
   }
 }
 
-Flow is Shown {
-  fn text(self) -> Text {
-    outcome = match @outcome {
-      :finished(ending) => " -> {ending}"
-      :unmatched => ", where no row matches"
-      :looped(at) if at < @path.size => " -> back to {@path[at]}"
-      // A flow's fields are public, so a caller may have shortened its path.
-      :looped(at) => " -> back to hop {at}"
-    }
+fn journey_text(path: [Hop], outcome: Outcome) -> Text {
+  ending = match outcome {
+    :finished(name) => " -> {name}"
+    :unmatched => ", where no row matches"
+    :looped(at) if at < path.size => " -> back to {path[at]}"
+    // A path is public, so a caller may have shortened it.
+    :looped(at) => " -> back to hop {at}"
+  }
 
-    "{@inputs}: {@path.map(hop => "{hop}").join(" -> ")}{outcome}"
+  "{path.map(hop => "{hop}").join(" -> ")}{ending}"
+}
+
+fn rewrites_text(rewrites: Map<Text, Value>) -> Text {
+  if rewrites.is_empty() { return "nothing" }
+  rewrites.map((field, value) => "{field} to {value}").join(" and ")
+}
+
+Flow is Shown {
+  fn text(self) -> Text { "{@inputs}: {journey_text(@path, @outcome)}" }
+}
+
+fn Change.course_text(self, course: Course) -> Text {
+  journey = journey_text(course.path, course.outcome)
+  if @kinds.has(:fields) { "{journey}, setting {rewrites_text(course.rewrites)}" } else { journey }
+}
+
+Change is Shown {
+  fn text(self) -> Text {
+    var line = "{@inputs}: {@kinds.map(kind => kind.name).join(" and ")}"
+    if @before is some(course) { line.add("; was {@course_text(course)}") }
+    if @after is some(course) { line.add("; now {@course_text(course)}") }
+    line
   }
 }

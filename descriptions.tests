@@ -1,4 +1,5 @@
 import ./parcels { depot, parcel_fields }
+import ./post { post, with_eu, with_stamp }
 
 fn only_region(within: [Test], exceptions: [List<Test>]) -> Region {
   network = Network(parcel_fields(), [Table { name: "empty", rows: [] }])
@@ -51,4 +52,24 @@ test "a region's tests keep to the values that it may name, and still shut out t
   nameable.narrow(region.schema.pattern(known))
   expect "{Region { ..region, nameable: Frozen.of(nameable) }}"
     == "grams is 1..=90 and zone is in \{home, world}, except (grams is 1..=9 and zone is home)"
+}
+
+fn lines_for(newer: Network) -> List<Text> {
+  post().network().compare(newer, "intake").changes.map(change => "{change}")
+}
+
+test "a change reads as its inputs, kinds and journeys, with rewrites if its fields differ" {
+  expect lines_for(with_stamp()) == [
+    "grams is 1..=100 and zone is world: route and fields; was intake[0] -> posted, setting nothing; now intake[0] -> stamp[0] -> posted, setting zone to home",
+    "grams is 1..=100 and zone is home: route; was intake[0] -> posted; now intake[0] -> stamp[0] -> posted",
+  ]
+}
+
+test "a removed or added change has only one journey" {
+  expect lines_for(with_eu()) == [
+    "grams is 20001..=30000 and zone is world: removed; was intake[1] -> customs[1] -> intake[1] -> customs[1] -> back to intake[1]",
+    "grams is 20001..=30000 and zone is home: removed; was intake, where no row matches",
+    "grams is 1..=100 and zone is eu: added; now intake[0] -> posted",
+    "grams is 101..=20000 and zone is eu: added; now intake, where no row matches",
+  ]
 }
