@@ -14,7 +14,14 @@ pub type Difference = outcome | route | fields | added | removed
 pub data Change { inputs: Region, kinds: List<Difference>, before: Course?, after: Course? }
 
 // Each starting input that the versions treat differently is in exactly one of the changes.
-pub type Comparison { pub readonly changes: List<Change> }
+pub type Comparison {
+  pub readonly changes: List<Change>,
+
+  // These have the names of both versions.
+  schema: Frozen<Schema>,
+  tables: Names,
+  endings: Names,
+}
 
 // Finds the inputs that a newer version treats differently. The starting set is given as it is to
 // `trace`, and may name the choices of either version. The last values of the ignored fields aren't
@@ -35,7 +42,46 @@ pub fn Network.compare(
     []
   }
 
-  Comparison { changes }
+  Comparison {
+    changes,
+    schema,
+    tables: Names.of(@tables.list + newer.tables.list),
+    endings: Names.of(@endings.list + newer.endings.list),
+  }
+}
+
+// The changes that have this kind, with or without others.
+pub fn Comparison.of_kind(self, kind: Difference) -> List<Change> {
+  @changes.filter(change => change.kinds.has(kind))
+}
+
+// The parts of changes that bypass the table in the new version, and didn't in the old. The
+// arguments mean what they do to `Report.bypassing`, and may use the names of either version.
+pub fn Comparison.newly_bypassing(
+  self,
+  table: Str,
+  within: [Test] = [],
+  excused: [Text] = [],
+) -> List<Change> fails Problem {
+  _ = table_position(@tables, table)
+  for ending in excused { _ = ending_position(@endings, ending) }
+  required = @schema.pattern(within)
+  var found = List<Change>()
+  for change in @changes {
+    if not bypasses(change.after, table, excused) or bypasses(change.before, table, excused) {
+      continue
+    }
+
+    members = change.inputs.members.within(required) else continue
+    found.push(Change { ..change, inputs: Region { ..change.inputs, members } })
+  }
+
+  found
+}
+
+// An input bypasses nothing in a version that doesn't allow it.
+fn bypasses(course: Course?, table: Str, excused: [Text]) -> Bool {
+  course is some(taken) and misses_table(taken.path, taken.outcome, table, excused)
 }
 
 // Two versions on the same merged fields.

@@ -3,7 +3,9 @@ import ./post {
   Post, customs, post, posting, with_eu, with_fields, with_first_row, with_stamp, without_customs,
 }
 
-fn changes_in(newer: Network) -> List<Change> { post().network().compare(newer, "intake").changes }
+fn compared_with(newer: Network) -> Comparison { post().network().compare(newer, "intake") }
+
+fn changes_in(newer: Network) -> List<Change> { compared_with(newer).changes }
 
 fn summaries(changes: [Change]) -> List<Text> {
   changes.map(change => "{change.inputs}: {change.kinds.map(kind => Text(kind.name)).join(", ")}")
@@ -108,4 +110,41 @@ test "a comparison that makes no sense is refused" {
   )
 
   expect older.compare(numbered, "intake") fails :changed_kind("zone")
+}
+
+test "the changes of one kind may have other kinds too" {
+  comparison = compared_with(without_customs())
+  expect summaries(comparison.of_kind(:route)) == summaries(comparison.changes)
+  expect summaries(comparison.of_kind(:outcome)) == summaries(comparison.changes[1..])
+  expect comparison.of_kind(each(:fields, :added, :removed)).is_empty()
+}
+
+test "a bypass is only new if the input didn't bypass the table already" {
+  comparison = compared_with(with_first_row(posting(150)))
+  world = one_of("zone", ["world"])
+  expect summaries(comparison.newly_bypassing("customs", within: [world]))
+    == ["grams is 101..=150 and zone is world: route"]
+  expect summaries(comparison.newly_bypassing("customs", within: [at_least("grams", 140)]))
+    == ["grams is 140..=150 and zone is world: route"]
+}
+
+test "an added input may be a new bypass, and a removed one never is" {
+  comparison = compared_with(with_eu())
+  expect summaries(comparison.newly_bypassing("customs", excused: ["posted"]))
+    == ["grams is 101..=20000 and zone is eu: added"]
+  expect summaries(comparison.newly_bypassing("customs", within: [one_of("zone", ["eu"])]))
+    == summaries(comparison.of_kind(:added))
+}
+
+test "a required table and an excused ending need only be in one version" {
+  comparison = compared_with(without_customs())
+  expect summaries(comparison.newly_bypassing("customs")) == summaries(comparison.changes)
+  expect comparison.newly_bypassing("stamp") fails :unknown_table("stamp")
+  expect comparison.newly_bypassing("customs", excused: ["lost"]) fails :unknown_ending("lost")
+  expect compared_with(with_stamp()).newly_bypassing("stamp").is_empty()
+
+  losing = compared_with(with_first_row(Row { ..posting(100), then: :finish("lost") }))
+  expect losing.newly_bypassing("customs", excused: ["lost"]).is_empty()
+  expect summaries(losing.newly_bypassing("customs", excused: ["posted"]))
+    == ["grams is 1..=100: outcome"]
 }

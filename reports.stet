@@ -237,13 +237,18 @@ pub fn Report.bypassing(self, table: Str, within: [Test] = [], excused: [Text] =
       )
     }
 
-    if flow.path.any(hop => hop.table == table) { continue }
-    if flow.outcome is :finished(ending) and excused.has(ending) { continue }
+    if not misses_table(flow.path, flow.outcome, table, excused) { continue }
     members = flow.inputs.members.within(required) else continue
     found.push(Flow { ..flow, inputs: Region { ..flow.inputs, members } })
   }
 
   found
+}
+
+// Whether a journey never enters the table, and has no excuse.
+fn misses_table(path: [Hop], outcome: Outcome, table: Str, excused: [Text]) -> Bool {
+  if path.any(hop => hop.table == table) { return false }
+  not (outcome is :finished(ending) and excused.has(ending))
 }
 
 spec fn is_bypass(flow: Flow, table: Str, excused: [Text]) -> Bool {
