@@ -6,9 +6,9 @@ import tabletrace {
 }
 
 const field_names: List<Text> = ["w", "x", "y", "z", "X"]
-const choice_names: List<Text> = ["red", "green", "blue", "Red", ""]
-const table_names: List<Text> = ["a", "b", "c", "d"]
-const ending_names: List<Text> = ["kept", "dropped", "a"]  // An ending may have a table's name.
+pub const choice_names: List<Text> = ["red", "green", "blue", "Red", ""]
+pub const table_names: List<Text> = ["a", "b", "c", "d"]
+pub const ending_names: List<Text> = ["kept", "dropped", "a"]  // An ending may have a table's name.
 const most_inputs = 96
 
 fn passes(test: Test, input: Input) -> Bool {
@@ -21,13 +21,13 @@ fn passes(test: Test, input: Input) -> Bool {
   is_listed != test.is_negated
 }
 
-fn passes_all(tests: [Test], input: Input) -> Bool { tests.all(test => passes(test, input)) }
+pub fn passes_all(tests: [Test], input: Input) -> Bool { tests.all(test => passes(test, input)) }
 
-fn is_in(within: [Test], exceptions: [List<Test>], input: Input) -> Bool {
+pub fn is_in(within: [Test], exceptions: [List<Test>], input: Input) -> Bool {
   passes_all(within, input) and not exceptions.any(tests => passes_all(tests, input))
 }
 
-fn model_journey(tables: [Table], start: Str, input: Input) -> Journey {
+pub fn model_journey(tables: [Table], start: Str, input: Input) -> Journey {
   var path = List<Hop>(), visits = List<(Text, Input)>(), name = Text(start), fields = copy input
   loop {
     if visits.find((name, fields)) is some(at) {
@@ -48,7 +48,7 @@ fn model_journey(tables: [Table], start: Str, input: Input) -> Journey {
 }
 
 // These are in order, with the least first.
-fn values_of(field: Field) -> List<Value> {
+pub fn values_of(field: Field) -> List<Value> {
   match field.values {
     :names(names) => names.map(name => Value.name(name))
     :numbers(ranges) => {
@@ -63,7 +63,7 @@ fn values_of(field: Field) -> List<Value> {
 }
 
 // So are these.
-fn all_inputs(fields: [Field]) -> List<Input> {
+pub fn all_inputs(fields: [Field]) -> List<Input> {
   var inputs: List<Input> = [Input()]
   for field in fields {
     inputs = inputs.flat_map(input => values_of(field).map(value => {
@@ -76,10 +76,10 @@ fn all_inputs(fields: [Field]) -> List<Input> {
   inputs
 }
 
-fn pick<T: Copy>(edit rng: Rng, items: [T]) -> T { items[rng.below(items.size)] }
+pub fn pick<T: Copy>(edit rng: Rng, items: [T]) -> T { items[rng.below(items.size)] }
 
 // Short ranges near a number, which may overlap, leave gaps or be out of order.
-fn some_ranges(edit rng: Rng, near: Int) -> Values {
+pub fn some_ranges(edit rng: Rng, near: Int) -> Values {
   :numbers(List.filled_by(1 + rng.below(2), _ => {
     low = near.saturating_add(rng.between(-2, 2))
     Range { low, high: low.saturating_add(rng.below(3)) }
@@ -103,7 +103,7 @@ fn some_fields(edit rng: Rng) -> List<Field> {
   fields
 }
 
-fn some_tests(edit rng: Rng, fields: [Field]) -> List<Test> {
+pub fn some_tests(edit rng: Rng, fields: [Field]) -> List<Test> {
   if fields.is_empty() { return [] }
   List.filled_by(rng.below(4), _ => {
     field = pick(edit rng, fields)
@@ -118,26 +118,30 @@ fn some_tests(edit rng: Rng, fields: [Field]) -> List<Test> {
 }
 
 // Most rows forward, so that many inputs come back to a table.
+pub fn some_row(edit rng: Rng, fields: [Field], names: [Text]) -> Row {
+  Row {
+    when: some_tests(edit rng, fields),
+    set: rng.sample(fields, min(rng.below(3), fields.size))
+      .map(field => (field.name, pick(edit rng, values_of(field)))),
+    then: if rng.chance(0.8) {
+      :forward(pick(edit rng, names))
+    } else {
+      :finish(pick(edit rng, ending_names))
+    },
+  }
+}
+
 fn some_tables(edit rng: Rng, fields: [Field]) -> List<Table> {
   names = rng.sample(table_names, 1 + rng.below(table_names.size))
   names.map(name => Table {
     name,
-    rows: List.filled_by(rng.below(7), _ => Row {
-      when: some_tests(edit rng, fields),
-      set: rng.sample(fields, min(rng.below(3), fields.size))
-        .map(field => (field.name, pick(edit rng, values_of(field)))),
-      then: if rng.chance(0.8) {
-        :forward(pick(edit rng, names))
-      } else {
-        :finish(pick(edit rng, ending_names))
-      },
-    }),
+    rows: List.filled_by(rng.below(7), _ => some_row(edit rng, fields, names)),
   })
 }
 
-data Sample { fields: List<Field>, tables: List<Table>, start: Text }
+pub data Sample { fields: List<Field>, tables: List<Table>, start: Text }
 
-fn some_sample(edit rng: Rng) -> Sample {
+pub fn some_sample(edit rng: Rng) -> Sample {
   fields = some_fields(edit rng)
   tables = some_tables(edit rng, fields)
   Sample { fields, tables, start: pick(edit rng, tables).name }
@@ -145,8 +149,8 @@ fn some_sample(edit rng: Rng) -> Sample {
 
 // Flows come in the order of their rows, and matching nothing comes after every row. A loop's path
 // stops short of the table, so it comes before the paths that go in.
-fn place_in_order(flow: Flow) -> List<Int> {
-  flow.path.map(hop => if hop.row is some(row) { Int(row) } else { Int.max_value() })
+pub fn place_in_order(path: [Hop]) -> List<Int> {
+  path.map(hop => if hop.row is some(row) { Int(row) } else { Int.max_value() })
 }
 
 // Expects the flows to have each wanted input once, with its journey, and to have no other input.
@@ -174,7 +178,7 @@ fn expect_flows(
     expect flows.count(other => other.path == flow.path) == 1
   }
 
-  expect flows.map(place_in_order).is_sorted()
+  expect flows.map(flow => place_in_order(flow.path)).is_sorted()
 }
 
 fn expect_agreement(seed: Int) {
