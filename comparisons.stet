@@ -122,7 +122,7 @@ fn Pair.changes_of(self, flow: flows.Flow) -> List<Change> {
   before = @older.course(flow)
   var changes = List<Change>()
   if flow.inputs.within(@newer.allowed) is some(kept) {
-    for later in @newer.trace(kept) {
+    for later in take @newer.trace(kept) {
       changes.append(@changes_between(before, flow.rewrites, later))
     }
   }
@@ -139,7 +139,7 @@ fn Pair.changes_between(
   self,
   before: Course,
   rewrites: Rewrites,
-  flow: flows.Flow,
+  take flow: flows.Flow,
 ) -> List<Change> {
   after = @newer.course(flow)
   kinds = before.differences(after)

@@ -1,6 +1,7 @@
-// Times traces of large networks of several shapes, and checks every flow's example by running it.
+// Times traces of large networks of several shapes, and a comparison of two, and checks every
+// example by running it.
 import random { Rng }
-import tabletrace { Action, Field, Network, Row, Table, Test, among, between }
+import tabletrace { Action, Change, Field, Hop, Network, Row, Table, Test, among, between }
 
 data Mismatch { shape: Text, flow: Text }
 
@@ -109,6 +110,35 @@ fn measure(shape: Str, network: Network, within: [Test] = []) {
   }
 }
 
+// Gives the second firewall a new first row, which drops one port.
+fn measure_dropped_port() {
+  shape = "a new row in 3 firewalls of 2,000 rows"
+  older = firewalls(3, 2000)
+  var tables = copy older.declared_tables
+  tables[1].rows.insert(0, Row { when: [among("f2", [7])], then: :finish("dropped") })
+  newer = Network(numbered_fields(3, (1 << 32) - 1), tables)
+
+  start = Clock.monotonic()
+  changes = older.compare(newer, "t0").changes
+  time = Clock.monotonic() - start
+  Console.print("{shape}: {changes.size} changes in {time.ms()} ms")
+  if changes.is_empty() or time > 60s { fail Mismatch { shape, flow: "none in a minute" } }
+  for change in changes {
+    if not is_dropped_port(change, older, newer) { fail Mismatch { shape, flow: "{change}" } }
+  }
+}
+
+fn is_dropped_port(change: Change, older: Network, newer: Network) -> Bool {
+  before = change.before else return false
+  after = change.after else return false
+  example = change.inputs.example()
+  change.inputs.within().has(among("f2", [7]))
+    and after.path.last() == Hop { table: "t1", row: 0 }
+    and after.outcome == :finished("dropped")
+    and older.run("t0", example).path == before.path
+    and newer.run("t0", example).path == after.path
+}
+
 fn main() {
   measure("a router of 10,000 prefixes", router(10_000))
   measure("a firewall of 5,000 rows", firewalls(1, 5000))
@@ -117,4 +147,5 @@ fn main() {
   measure("a grid of 100 by 100 rows", grid(100))
   measure("a chain of 5,000 tables", chain(5000))
   measure("a loop of 4,096 hops", counter(12), List.filled_by(12, i => among("f{i}", [0])))
+  measure_dropped_port()
 }

@@ -1,6 +1,6 @@
-// Networks that are large in one way, traced under limits on time and memory. A test counts time in
-// steps, so a slow machine makes no difference. Each limit is a few times what the work needs, and
-// well below what it would need if it grew a power faster.
+// Networks that are large in one way, traced or compared under limits on time and memory. A test
+// counts time in steps, so a slow machine makes no difference. Each limit is a few times what the
+// work needs, and well below what it would need if it grew a power faster.
 import random { Rng }
 import tabletrace { Field, Network, Row, Table, Test, Value, among, at_most, between, one_of }
 import tasks { Limits }
@@ -117,4 +117,41 @@ test "describing a region takes no memory for the names that it doesn't list" {
   })
 
   expect sizes.all(size => size < 1000)
+}
+
+test "versions that give one of 20,000 fields more values are compared in step with the fields" {
+  rows: List<Row> = [Row { then: :finish("done") }]
+  var fields = numbered_fields(20_000, 1)
+  older = one_table(fields, rows)
+  fields[7] = Field.number("f7", 0, 2)
+  newer = one_table(fields, rows)
+  found = tasks.isolated(limits: Limits { cpu: :total(100ms), memory: 64 << 20 }, () => {
+    older.compare(newer, "only").changes.map(change => "{change}")
+  })
+
+  expect found == ["f7 is 2: added; now only[0] -> done"]
+}
+
+// Each table has a row for each value of its own field, and forwards all of them to the next.
+fn stages(count: Size, width: Size, last_ending: Str) -> Network {
+  tables = List.filled_by(count, stage => {
+    rows = List.filled_by(width, value => Row {
+      when: [among("f{stage}", [value])],
+      then: if stage + 1 < count { :forward("t{stage + 1}") } else { :finish(last_ending) },
+    })
+
+    Table { name: "t{stage}", rows }
+  })
+
+  Network(numbered_fields(count, width - 1), tables)
+}
+
+test "versions with 4,096 flows each are compared without trying every pair of flows" {
+  older = stages(6, 4, "kept")
+  newer = stages(6, 4, "lost")
+  count = tasks.isolated(limits: Limits { cpu: :total(300ms) }, () => {
+    older.compare(newer, "t0").changes.size
+  })
+
+  expect count == 4096
 }
