@@ -2,6 +2,10 @@
 
 part of tabletrace
 
+spec fn Region.is_in_bounds(self, codes: [Int]) -> Bool {
+  @members.bounds.includes(codes) and @nameable.includes(codes)
+}
+
 // The tests that all of the region's inputs pass. A field that has no test may have any value.
 // Tracing with these and the region's exceptions follows just this region.
 pub fn Region.within(self) -> List<Test> {
@@ -10,7 +14,7 @@ pub fn Region.within(self) -> List<Test> {
   claim are_valid_tests(@declared_fields(), result)
   claim every input: SpecInput {
     if is_input(@declared_fields(), input) {
-      passes_all(result, input) == @members.bounds.includes(@schema.codes_of(input))
+      passes_all(result, input) == @is_in_bounds(@schema.codes_of(input))
     }
   }
 
@@ -20,6 +24,7 @@ pub fn Region.within(self) -> List<Test> {
       if is_input(@declared_fields(), input) {
         passes_all(tests, input) == every done in 0..field {
           @members.bounds.sides[done].includes(@schema.codes_of(input)[done])
+            and @nameable.sides[done].includes(@schema.codes_of(input)[done])
         }
       }
     }
@@ -58,7 +63,7 @@ fn Region.tests_for(self, exception: Pattern) -> List<Test> {
   proved require exception.fits(@schema.columns.size)
   claim are_valid_tests(@declared_fields(), result)
   claim every input: SpecInput {
-    if is_input(@declared_fields(), input) and @members.bounds.includes(@schema.codes_of(input)) {
+    if is_input(@declared_fields(), input) and @is_in_bounds(@schema.codes_of(input)) {
       passes_all(result, input) == exception.includes(@schema.codes_of(input))
     }
   }
@@ -77,7 +82,8 @@ fn Region.test_for(self, field: Size, passing: Spans) -> Test {
   claim result.field == @schema.declared[field].name
   claim result.values.suit(@schema.declared[field].values)
   claim every input: SpecInput {
-    if is_input(@schema.declared, input) and @nameable.includes(@schema.codes_of(input)) {
+    if is_input(@schema.declared, input)
+        and @nameable.sides[field].includes(@schema.codes_of(input)[field]) {
       passes(result, input) == passing.includes(@schema.codes_of(input)[field])
     }
   }
@@ -87,6 +93,10 @@ fn Region.test_for(self, field: Size, passing: Spans) -> Test {
 
 // Lists the nameable values that pass or those that don't, whichever is shorter.
 fn Column.test_for(self, passing: Spans, nameable: Spans) -> Test {
+  proved require every code: Int {
+    if nameable.includes(code) { @domain.includes(code) }
+  }
+
   claim result.field == @field and result.values.suit(@declared)
   claim every value: Value {
     if @declared.includes(value) and nameable.includes(@code_of(value)) {

@@ -98,6 +98,7 @@ type Column { field: Text, declared: ProofOnly<Values>, domain: Spans, names: Na
   }
 
 type Schema { declared: List<Field>, fields: Names, columns: List<Column> }
+  claim are_valid_fields(@declared)
   claim @fields.list.size == @columns.size and @declared.size == @columns.size
   claim every at, column in @columns {
     column.field == @fields.list[at]
@@ -145,6 +146,16 @@ spec fn Schema.can_decode_constants(self, rewrites: Rewrites) -> Bool {
   opaque
   every at, column in @columns {
     if rewrites.get(at) is some(code) { column.domain.includes(code) }
+  }
+}
+
+// The bounds have a side for each field, with only values that it can have.
+spec fn Schema.encloses(self, bounds: Bounds) -> Bool {
+  opaque
+  bounds.sides.size == @columns.size and every at, column in @columns {
+    every code: Int {
+      if bounds.sides[at].includes(code) { column.domain.includes(code) }
+    }
   }
 }
 
@@ -343,6 +354,7 @@ fn Schema.pattern(self, tests: [Test]) -> Pattern {
 
 fn Schema.everything(self) -> Bounds {
   claim every codes: List<Int> { result.includes(codes) == @can_decode(codes) }
+  claim @encloses(result)
 
   Bounds { sides: @columns.map(column => column.domain) }
 }

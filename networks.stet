@@ -32,6 +32,7 @@ pub type Network {
   book: Rulebook,
 }
   claim @tables.are_tables_of(@declared_tables) and @endings.are_endings_of(@declared_tables)
+  claim are_valid_tables(@schema.declared, @declared_tables)
   claim @book.field_count == @schema.columns.size and @book.tables.size == @declared_tables.size
   claim every at, table in @declared_tables {
     are_rules_for(table.rows, @book.tables[at], @schema.value, @tables, @endings)
@@ -54,6 +55,11 @@ pub fn Network.new(fields: [Field], tables: [Table]) -> Network fails Problem {
 }
 
 fn Network.of(schema: Frozen<Schema>, tables: [Table]) -> Network {
+  claim succeeds == are_valid_tables(schema.declared, tables)
+  claim if succeeds {
+    identical(result.schema, schema) and result.declared_tables == tables
+  }
+
   names = table_names(tables)
   endings = ending_names(tables)
   rules = tables.map(table => rules_of(table, schema.value, names, endings))

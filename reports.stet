@@ -13,8 +13,10 @@ pub type Region {
 }
   claim @members.bounds.sides.size == @schema.columns.size
   claim every codes: List<Int> {
-    if @members.includes(codes) { @schema.can_decode(codes) }
+    if @members.includes(codes) { @schema.can_decode(codes) and @nameable.includes(codes) }
   }
+
+  claim @schema.encloses(@nameable.value)
 
 pub spec fn Region.declared_fields(self) -> [Field] { @schema.declared }
 
@@ -119,7 +121,6 @@ pub fn Network.trace(self, start: Str, within: [Test] = [], exceptions: [List<Te
           }
       }
 
-      proof flows.route_is_shared(@book, first, flow)
       Course { path, outcome, rewrites } = @named_course(proof_only(start), flow)
       inputs = Region { schema: @schema, members: flow.inputs, nameable }
       named.push(Flow { inputs, path, outcome, rewrites })

@@ -114,6 +114,15 @@ proof fn routes_agree(
   if outcome is :looped(at) { repeats_agree(network, first, at, path.size) }
 }
 
+// An input has only one journey, so whatever finds it agrees with a single run.
+proof fn journey_is_unique(tables: [Table], first: Visit, course: Course, journey: Journey) {
+  about course.describes(tables, first), first.leads_to(tables, journey.path, journey.outcome)
+
+  require course.describes(tables, first), first.leads_to(tables, journey.path, journey.outcome)
+
+  claim journey.path == course.path and journey.outcome == course.outcome
+}
+
 // Every number that an input meets on its way stands for a name, so it can be turned back into one.
 proof fn state_has_names(network: Network, first: State, hops: Int) {
   spec state = network.book.after(first, hops)
