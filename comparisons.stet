@@ -35,6 +35,7 @@ pub fn Network.compare(
   ignored: [Text] = [],
 ) -> Comparison fails Problem {
   schema = Frozen.of(@schema.merged_with(newer.schema.value))
+  proof merging_widens(schema.value, @schema.value, newer.schema.value)
   pair = Pair(Version(self, schema, start), Version(newer, schema, start), ignored)
   changes = if schema.region(within, exceptions) is some(region) {
     pair.changes(region)

@@ -182,6 +182,8 @@ fn Names.add(edit self, name: Str) -> Bool {
 
 // Leaves out each name that has come before.
 fn Names.of(list: [Text]) -> Names {
+  claim every name: Text { result.list.has(name) == list.has(name) }
+
   var names = Names {}
   for name in list { _ = names.add(name) }
   names

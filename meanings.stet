@@ -171,3 +171,39 @@ pub spec fn are_valid_tables(fields: [Field], tables: [Table]) -> Bool {
     every row in table.rows { row.is_valid(fields, tables) }
   }
 }
+
+pub spec fn has_field(fields: [Field], name: Str) -> Bool {
+  any field in fields { field.name == name }
+}
+
+pub spec fn Values.is_same_kind(self, other: Values) -> Bool {
+  (self is :numbers(_)) == (other is :numbers(_))
+}
+
+// Two versions have to have the same names for their fields, and each is a number in both or a
+// choice in both.
+pub spec fn are_comparable(older: [Field], newer: [Field]) -> Bool {
+  opaque
+  (every field in newer { has_field(older, field.name) }) and every field in older {
+    any other in newer {
+      other.name == field.name and other.values.is_same_kind(field.values)
+    }
+  }
+}
+
+pub spec fn Values.is_union_of(self, a: Values, b: Values) -> Bool {
+  opaque
+  @is_same_kind(a)
+    and @is_same_kind(b)
+    and every value: Value { @includes(value) == (a.includes(value) or b.includes(value)) }
+}
+
+// The merged fields are in the old version's order, and each has the values of both versions.
+pub spec fn are_merged(merged: [Field], older: [Field], newer: [Field]) -> Bool {
+  opaque
+  merged.size == older.size and every at, field in older {
+    merged[at].name == field.name and every other in newer {
+      if other.name == field.name { merged[at].values.is_union_of(field.values, other.values) }
+    }
+  }
+}
