@@ -2,6 +2,16 @@
 
 part of tabletrace
 
+// These fields have the region's names and no other values, and have every value that it may name.
+pub spec fn Region.suits(self, fields: [Field]) -> Bool {
+  opaque
+  widens(@schema.declared, fields) and every at, column in @schema.columns {
+    every field in fields {
+      if field.name == column.field { column.has_all(field.values, @nameable.sides[at]) }
+    }
+  }
+}
+
 spec fn Region.is_in_bounds(self, codes: [Int]) -> Bool {
   @members.bounds.includes(codes) and @nameable.includes(codes)
 }
@@ -11,7 +21,7 @@ spec fn Region.is_in_bounds(self, codes: [Int]) -> Bool {
 pub fn Region.within(self) -> List<Test> {
   claim terminates
   claim never panics
-  claim are_valid_tests(@declared_fields(), result)
+  claim are_valid_tests(@declared_fields(), result) and @can_name_all(result)
   claim every input: SpecInput {
     if is_input(@declared_fields(), input) {
       passes_all(result, input) == @is_in_bounds(@schema.codes_of(input))
@@ -55,13 +65,27 @@ pub fn Region.exceptions(self) -> List<List<Test>> {
     }
   }
 
+  // So does a trace on any fields that the region suits, as a change's does those of each version
+  // that allows its inputs.
+  claim every fields: List<Field> {
+    if @suits(fields) { is_valid_selection(fields, @within(), result) }
+  }
+
+  claim every fields: List<Field>, input: SpecInput {
+    if @suits(fields) and is_input(fields, input) {
+      is_selected(@within(), result, input) == @includes(input)
+    }
+  } by {
+    input_stays_valid(@declared_fields(), fields, input)
+  }
+
   @members.exceptions.map(exception => @tests_for(exception))
 }
 
 // Leaves out the tests that every input within the region's bounds passes.
 fn Region.tests_for(self, exception: Pattern) -> List<Test> {
   proved require exception.fits(@schema.columns.size)
-  claim are_valid_tests(@declared_fields(), result)
+  claim are_valid_tests(@declared_fields(), result) and @can_name_all(result)
   claim every input: SpecInput {
     if is_input(@declared_fields(), input) and @is_in_bounds(@schema.codes_of(input)) {
       passes_all(result, input) == exception.includes(@schema.codes_of(input))
@@ -80,7 +104,7 @@ fn Region.tests_for(self, exception: Pattern) -> List<Test> {
 fn Region.test_for(self, field: Size, passing: Spans) -> Test {
   proved require field < @schema.columns.size
   claim result.field == @schema.declared[field].name
-  claim result.values.suit(@schema.declared[field].values)
+  claim result.values.suit(@schema.declared[field].values) and @can_name(result)
   claim every input: SpecInput {
     if is_input(@schema.declared, input)
         and @nameable.sides[field].includes(@schema.codes_of(input)[field]) {
@@ -98,6 +122,7 @@ fn Column.test_for(self, passing: Spans, nameable: Spans) -> Test {
   }
 
   claim result.field == @field and result.values.suit(@declared)
+  claim @lists_only(result.values, nameable)
   claim every value: Value {
     if @declared.includes(value) and nameable.includes(@code_of(value)) {
       result.accepts(value) == passing.includes(@code_of(value))

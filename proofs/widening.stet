@@ -80,3 +80,56 @@ proof fn allowed_are_inputs(version: Version, input: SpecInput) {
     input_stays_valid(schema.declared, version.own_fields, input)
   }
 }
+
+// Each value whose code is in the set is one of these.
+spec fn Column.has_all(self, values: Values, codes: Spans) -> Bool {
+  opaque
+  every value: Value {
+    if @declared.includes(value) and codes.includes(@code_of(value)) { values.includes(value) }
+  }
+}
+
+// Each of these values has its code in the set.
+spec fn Column.lists_only(self, values: Values, codes: Spans) -> Bool {
+  opaque
+  values.suit(@declared) and every value: Value {
+    if @declared.includes(value) and values.includes(value) { codes.includes(@code_of(value)) }
+  }
+}
+
+spec fn Region.can_name(self, test: Test) -> Bool {
+  opaque
+  any at, column in @schema.columns {
+    column.field == test.field and column.lists_only(test.values, @nameable.sides[at])
+  }
+}
+
+spec fn Region.can_name_all(self, tests: [Test]) -> Bool {
+  every test in tests { @can_name(test) }
+}
+
+proof fn listed_values_suit(column: Column, values: Values, narrow: Values, codes: Spans) {
+  about column.lists_only(values, codes), column.has_all(narrow, codes)
+
+  require column.lists_only(values, codes),
+    column.has_all(narrow, codes),
+    column.declared.covers(narrow)
+
+  claim values.suit(narrow)
+
+  if values is :names(names) {
+    prove every name in names {
+      values.includes(:name(name))
+        and column.declared.includes(:name(name))
+        and narrow.includes(:name(name))
+    }
+  }
+}
+
+proof fn nameable_tests_are_valid(region: Region, fields: [Field], tests: [Test]) {
+  about region.suits(fields), are_valid_tests(fields, tests)
+
+  require region.suits(fields), region.can_name_all(tests)
+
+  claim are_valid_tests(fields, tests)
+}
