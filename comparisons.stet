@@ -16,11 +16,30 @@ pub data Change { inputs: Region, kinds: List<Difference>, before: Course?, afte
 // Each starting input that the versions treat differently is in exactly one of the changes.
 pub type Comparison {
   pub readonly changes: List<Change>,
+  pub readonly old_tables: ProofOnly<List<Table>>,
+  pub readonly new_tables: ProofOnly<List<Table>>,
 
   // These have the names of both versions.
   schema: Frozen<Schema>,
   tables: Names,
   endings: Names,
+}
+  claim every change in @changes { identical(change.inputs.schema, @schema) }
+  claim every name: Text {
+    @tables.list.has(name) == (has_table(@old_tables, name) or has_table(@new_tables, name))
+  }
+
+  claim every name: Text {
+    @endings.list.has(name) == (has_ending(@old_tables, name) or has_ending(@new_tables, name))
+  }
+
+pub spec fn Comparison.merged_fields(self) -> [Field] { @schema.declared }
+
+// The trial has its input's journeys through this version and the newer one.
+pub spec fn Network.gives(self, newer: Network, start: Str, trial: Trial) -> Bool {
+  first = Visit { table: start, fields: trial.input }
+  first.has_journey(@declared_fields(), @declared_tables, trial.before)
+    and first.has_journey(newer.declared_fields(), newer.declared_tables, trial.after)
 }
 
 // Finds the inputs that a newer version treats differently. The starting set is given as it is to
@@ -34,9 +53,85 @@ pub fn Network.compare(
   exceptions: [List<Test>] = [],
   ignored: [Text] = [],
 ) -> Comparison fails Problem {
+  spec old_fields = @declared_fields()
+  spec new_fields = newer.declared_fields()
+
+  claim succeeds
+    == (are_comparable(old_fields, new_fields)
+      and has_table(@declared_tables, start)
+      and has_table(newer.declared_tables, start)
+      and (every name in ignored { has_field(old_fields, name) })
+      and are_valid_in_either(old_fields, new_fields, within)
+      and every tests in exceptions { are_valid_in_either(old_fields, new_fields, tests) })
+
+  claim if succeeds {
+    are_merged(result.merged_fields(), old_fields, new_fields)
+      and result.old_tables == @declared_tables
+      and result.new_tables == newer.declared_tables
+  }
+
+  claim terminates
+  claim never panics
+
+  // Each starting input that differs is in exactly one change, and no other input is in any.
+  claim if succeeds {
+    every trial: Trial {
+      if @gives(newer, start, trial) {
+        result.changes.count(change => change.inputs.includes(trial.input))
+          == Int(is_selected(within, exceptions, trial.input) and trial.differs(ignored))
+      }
+    }
+  }
+
+  // A change has exactly the kinds that are true of each of its inputs.
+  claim if succeeds {
+    every change in result.changes {
+      every trial: Trial {
+        if @gives(newer, start, trial) and change.inputs.includes(trial.input) {
+          trial.has_kinds(change.kinds, ignored)
+        }
+      }
+    }
+  }
+
+  // It says what each version that allows its inputs does to them, and has no course for another.
+  claim if succeeds {
+    every change in result.changes {
+      every input: SpecInput {
+        if change.inputs.includes(input) {
+          first = Visit { table: start, fields: input }
+          first.has_course(old_fields, @declared_tables, change.before)
+            and first.has_course(new_fields, newer.declared_tables, change.after)
+        }
+      }
+    }
+  }
+
+  // Those versions accept its region's tests, as `Region.exceptions` claims.
+  claim if succeeds {
+    every change in result.changes {
+      (change.before is none or change.inputs.suits(old_fields))
+        and (change.after is none or change.inputs.suits(new_fields))
+    }
+  }
+
   schema = Frozen.of(@schema.merged_with(newer.schema.value))
   proof merging_widens(schema.value, @schema.value, newer.schema.value)
   pair = Pair(Version(self, schema, start), Version(newer, schema, start), ignored)
+  prove every tests: List<Test> {
+    are_valid_tests(schema.declared, tests) == are_valid_in_either(old_fields, new_fields, tests)
+  } by {
+    merged_tests_agree(schema.declared, old_fields, new_fields, tests)
+  }
+
+  prove every trial: Trial { pair.is_true(trial) == @gives(newer, start, trial) }
+  prove every trial: Trial {
+    if pair.is_true(trial) and trial.differs(ignored) { is_input(schema.declared, trial.input) }
+  } by {
+    allowed_are_inputs(pair.older, trial.input)
+    allowed_are_inputs(pair.newer, trial.input)
+  }
+
   changes = if schema.region(within, exceptions) is some(region) {
     pair.changes(region)
   } else {
@@ -45,6 +140,8 @@ pub fn Network.compare(
 
   Comparison {
     changes,
+    old_tables: proof_only(@declared_tables),
+    new_tables: proof_only(newer.declared_tables),
     schema,
     tables: Names.of(@tables.list + newer.tables.list),
     endings: Names.of(@endings.list + newer.endings.list),
@@ -86,50 +183,148 @@ fn bypasses(course: Course?, table: Str, excused: [Text]) -> Bool {
 }
 
 // Two versions on the same merged fields.
-data Pair { older: Version, newer: Version, shared_values: Frozen<Bounds>, ignored: Set<Int> }
+type Pair {
+  older: Version,
+  newer: Version,
+  shared_values: Frozen<Bounds>,
+  ignored: Set<Int>,
+  ignored_names: ProofOnly<List<Text>>,
+}
+  claim identical(@older.network.schema, @newer.network.schema)
+  claim is_overlap(@shared_values.value, @older.values.value, @newer.values.value)
+  claim every at, column in @older.network.schema.columns {
+    @ignored.has(at) == @ignored_names.has(column.field)
+  }
+
+spec fn is_overlap(shared: Bounds, a: Bounds, b: Bounds) -> Bool {
+  opaque
+  shared.sides.size == a.sides.size
+    and shared.sides.size == b.sides.size
+    and every at, side in shared.sides {
+      every code: Int {
+        side.includes(code) == (a.sides[at].includes(code) and b.sides[at].includes(code))
+      }
+    }
+}
 
 fn Pair.new(take older: Version, take newer: Version, ignored: [Text]) -> Pair {
-  var shared_values = copy older.values.value
-  shared_values.narrow(newer.allowed)
+  proved require identical(older.network.schema, newer.network.schema)
+  claim succeeds == every name in ignored { has_field((old older).network.schema.declared, name) }
+  claim if succeeds {
+    identical(result.older, old older)
+      and identical(result.newer, old newer)
+      and result.ignored_names == ignored
+  }
+
+  sides = List.filled_by(
+    older.values.sides.size,
+    field => older.values.sides[field].intersection(newer.values.sides[field]),
+  )
   positions = Set.of(ignored.map(field => Int(older.network.schema.position(field))))
-  Pair { older, newer, shared_values: Frozen.of(shared_values), ignored: positions }
+  Pair {
+    older,
+    newer,
+    shared_values: Frozen.of(Bounds { sides }),
+    ignored: positions,
+    ignored_names: proof_only(ignored),
+  }
 }
 
 fn Pair.changes(self, inputs: regions.Region) -> List<Change> {
-  var changes = List<Change>()
-  if inputs.within(@older.allowed) is some(known) {
-    for flow in @older.trace(known) { changes.append(@changes_of(flow)) }
+  proved require every codes: List<Int> {
+    if inputs.includes(codes) { @schema().can_decode(codes) }
   }
 
+  claim @are_changes_of(inputs, result)
+
+  prove inputs.includes(inputs.example)
+  var changes = List<Change>()
+  if inputs.within(@older.allowed) is some(known) { changes = @changes_to(known) }
   if inputs.within(@newer.allowed) is some(allowed)
       and allowed.without(@older.allowed) is some(added) {
-    for flow in @newer.trace(added) {
-      after = @newer.course(flow)
-      changes.push(Change {
-        inputs: @newer.region(flow.inputs),
-        kinds: [:added],
-        before: none,
-        after,
-      })
+    changes.append(@additions(added))
+  }
+
+  prove every trial: Trial {
+    if @is_true(trial)
+        and trial.differs(@ignored_names)
+        and is_input(@schema().declared, trial.input) {
+      @older.allowed.includes(@schema().codes_of(trial.input))
+        or @newer.allowed.includes(@schema().codes_of(trial.input))
     }
+  } by {
+    allowed_are_inputs(@older, trial.input)
+    allowed_are_inputs(@newer, trial.input)
   }
 
   changes
 }
 
+// The changes to inputs that the old version allows.
+fn Pair.changes_to(self, take inputs: regions.Region) -> List<Change> {
+  proved require @older.allows(inputs)
+  claim @are_changes_of(old inputs, result)
+
+  var changes = List<Change>()
+  found = @older.trace(inputs)
+  for at, flow in found {
+    invariant @are_changes_among(found[..at], changes)
+
+    changes.append(@changes_of(flow))
+  }
+
+  changes
+}
+
+fn Pair.additions(self, take inputs: regions.Region) -> List<Change> {
+  proved require @newer.allows(inputs) and @older.refuses(inputs)
+  claim @are_changes_of(old inputs, result)
+
+  var changes = List<Change>()
+  found = @newer.trace(inputs)
+  for at, flow in found {
+    invariant @are_changes_among(found[..at], changes)
+
+    changes.push(@addition(flow))
+  }
+
+  changes
+}
+
+fn Pair.addition(self, flow: flows.Flow) -> Change {
+  proved require @newer.is_flow(flow) and @older.refuses(flow.inputs)
+  claim @is_whole_change(flow.inputs, result) by { addition_is_whole(self, result, flow.rewrites) }
+
+  Change {
+    inputs: @newer.region(flow.inputs),
+    kinds: [:added],
+    before: none,
+    after: @newer.course(flow),
+  }
+}
+
 // Traces one of the old version's flows through the new version, so that it only meets the new
 // paths that its own inputs take.
 fn Pair.changes_of(self, flow: flows.Flow) -> List<Change> {
+  proved require @older.is_flow(flow)
+  claim @are_changes_of(flow.inputs, result)
+
+  proof region_fits(@older, flow.inputs)
   before = @older.course(flow)
   var changes = List<Change>()
   if flow.inputs.within(@newer.allowed) is some(kept) {
-    for later in take @newer.trace(kept) {
+    found = @newer.trace(kept)
+    for at, later in found {
+      invariant @are_changes_among(found[..at], changes)
+
       changes.append(@changes_between(before, flow.rewrites, later))
     }
   }
 
   if flow.inputs.without(@newer.allowed) is some(removed) {
-    changes.push(Change { inputs: @older.region(removed), kinds: [:removed], before, after: none })
+    change = Change { inputs: @older.region(removed), kinds: [:removed], before, after: none }
+    proof removal_is_whole(self, change, flow.rewrites)
+    changes.push(change)
   }
 
   changes
@@ -140,23 +335,40 @@ fn Pair.changes_between(
   self,
   before: Course,
   rewrites: Rewrites,
-  take flow: flows.Flow,
+  flow: flows.Flow,
 ) -> List<Change> {
+  proved require @newer.is_flow(flow) and @older.allows(flow.inputs)
+  proved require @older.all_take(flow.inputs, before, rewrites)
+  claim @are_changes_of(flow.inputs, result)
+
   after = @newer.course(flow)
   kinds = before.differences(after)
   (differing, alike) = if before.outcome is :finished(_) and after.outcome is :finished(_) {
     @split_by_fields(flow.inputs, rewrites, flow.rewrites)
   } else {
-    (none, flow.inputs)
+    (none, copy flow.inputs)
+  }
+
+  prove @have_courses(flow.inputs, before, after)
+  prove every trial: Trial {
+    if @is_true(trial) and @schema().is_member(trial.input, flow.inputs) {
+      if differing is some(members) and @schema().is_member(trial.input, members) {
+        trial.has_kinds(kinds + [:fields], @ignored_names) and trial.differs(@ignored_names)
+      } else {
+        trial.has_kinds(kinds, @ignored_names) and trial.differs(@ignored_names) == (kinds.size > 0)
+      }
+    }
+  } by {
+    kinds_agree(self, trial, before, rewrites, after, flow.rewrites)
   }
 
   var changes = List<Change>()
   if differing is some(members) {
-    changes.push(Change { inputs: @region(members), kinds: kinds + [:fields], before, after })
+    changes.push(@change(members, kinds + [:fields], before, after))
   }
 
   if alike is some(members) and not kinds.is_empty() {
-    changes.push(Change { inputs: @region(members), kinds, before, after })
+    changes.push(@change(members, kinds, before, after))
   }
 
   changes
@@ -169,18 +381,45 @@ fn Pair.split_by_fields(
   before: Rewrites,
   after: Rewrites,
 ) -> (regions.Region?, regions.Region?) {
+  claim every codes: List<Int> {
+    (result.0 is some(apart) and apart.includes(codes))
+      == (inputs.includes(codes) and @end_apart(before, after, codes))
+  }
+
+  claim every codes: List<Int> {
+    (result.1 is some(alike) and alike.includes(codes))
+      == (inputs.includes(codes) and not @end_apart(before, after, codes))
+  }
+
   field_count = inputs.bounds.sides.size
   agreeing = before.apart_from(@ignored).originals_agreeing(after.apart_from(@ignored), field_count)
   pattern = agreeing else return (inputs, none)
   (inputs.without(pattern), inputs.within(pattern))
 }
 
-fn Pair.region(self, take members: regions.Region) -> Region {
-  Region { schema: @older.network.schema, members, nameable: @shared_values }
+fn Pair.change(
+  self,
+  take members: regions.Region,
+  kinds: [Difference],
+  before: Course,
+  after: Course,
+) -> Change {
+  proved require @older.allows(members) and @newer.allows(members)
+  proved require @have_courses(members, before, after) and @have_kinds(members, kinds)
+  claim @is_whole_change(old members, result)
+
+  proof region_fits(@older, members)
+  inputs = Region { schema: @older.network.schema, members, nameable: @shared_values }
+  prove inputs.suits(@older.own_fields) and inputs.suits(@newer.own_fields)
+  Change { inputs, kinds, before, after }
 }
 
 // The differences that don't depend on an input's values.
 fn Course.differences(self, other: Course) -> List<Difference> {
+  claim result.has(:outcome) == are_different_outcomes(@outcome, other.outcome)
+  claim result.has(:route) == not are_same_tables(@path, other.path)
+  claim every kind in result { kind is :outcome | :route }
+
   has_same_outcome = match (@outcome, other.outcome) {
     (:looped(_), :looped(_)) => true
     else => @outcome == other.outcome

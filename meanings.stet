@@ -105,6 +105,54 @@ pub spec fn Visit.leads_to(self, tables: [Table], path: [Hop], outcome: Outcome)
   }
 }
 
+// What a single run gives, or none if the fields don't allow the input.
+pub spec fn Visit.has_journey(self, fields: [Field], tables: [Table], journey: Journey?) -> Bool {
+  (journey is not none) == is_input(fields, @fields)
+    and if journey is some(taken) {
+      @leads_to(tables, taken.path, taken.outcome)
+        and SpecMap.of(taken.fields) == @after(tables, taken.path.size).fields
+    }
+}
+
+// One input, with its journeys in an old version and a new one.
+pub spec data Trial { input: SpecInput, before: Journey?, after: Journey? }
+
+pub spec fn Trial.differs_in(self, kind: Difference, ignored: [Text]) -> Bool {
+  opaque
+  before = @before else return kind is :added and @after is not none
+  after = @after else return kind is :removed
+  match kind {
+    :outcome => are_different_outcomes(before.outcome, after.outcome)
+    :route => not are_same_tables(before.path, after.path)
+    :fields => before.outcome is :finished(_) and after.outcome is :finished(_) and any name: Text {
+      not ignored.has(name) and before.fields.get(name) != after.fields.get(name)
+    }
+    :added | :removed => false
+  }
+}
+
+pub spec fn are_different_outcomes(a: Outcome, b: Outcome) -> Bool {
+  match a {
+    :finished(ending) => not (b is :finished(other) and other == ending)
+    :unmatched => b is not :unmatched
+    :looped(_) => b is not :looped(_)
+  }
+}
+
+pub spec fn are_same_tables(a: [Hop], b: [Hop]) -> Bool {
+  opaque
+  a.size == b.size and every at, hop in a { hop.table == b[at].table }
+}
+
+pub spec fn Trial.has_kinds(self, kinds: [Difference], ignored: [Text]) -> Bool {
+  opaque
+  every kind: Difference { kinds.has(kind) == @differs_in(kind, ignored) }
+}
+
+pub spec fn Trial.differs(self, ignored: [Text]) -> Bool {
+  any kind: Difference { @differs_in(kind, ignored) }
+}
+
 // The rest of this file says what the package has to accept. It refuses everything else.
 
 pub spec fn Field.is_valid(self) -> Bool {
@@ -204,6 +252,29 @@ pub spec fn are_merged(merged: [Field], older: [Field], newer: [Field]) -> Bool 
   merged.size == older.size and every at, field in older {
     merged[at].name == field.name and every other in newer {
       if other.name == field.name { merged[at].values.is_union_of(field.values, other.values) }
+    }
+  }
+}
+
+// Whether a comparison's test may list these for a field. A choice only has to be in one version.
+pub spec fn Values.suit_either(self, older: Values, newer: Values) -> Bool {
+  opaque
+  match self {
+    :numbers(_) => @suit(older)
+    :names(names) => older is :names(_)
+      and every name in names { older.includes(:name(name)) or newer.includes(:name(name)) }
+  }
+}
+
+pub spec fn are_valid_in_either(older: [Field], newer: [Field], tests: [Test]) -> Bool {
+  opaque
+  every test in tests {
+    any field in older {
+      any other in newer {
+        field.name == test.field
+          and other.name == test.field
+          and test.values.suit_either(field.values, other.values)
+      }
     }
   }
 }

@@ -45,6 +45,12 @@ pub spec fn Course.describes(self, tables: [Table], first: Visit) -> Bool {
   }
 }
 
+// There's a course just if the fields allow the input, and it describes the input.
+pub spec fn Visit.has_course(self, fields: [Field], tables: [Table], course: Course?) -> Bool {
+  (course is not none) == is_input(fields, @fields)
+    and if course is some(taken) { taken.describes(tables, self) }
+}
+
 // Each input of the starting set is in exactly one of the flows.
 pub type Report {
   pub readonly flows: List<Flow>,

@@ -17,6 +17,7 @@ part meanings
 part networks
 part problems
 part proofs/agreement
+part proofs/differences
 part proofs/widening
 part reports
 part rules

@@ -66,14 +66,35 @@ fn Version.new(network: Network, merged: Frozen<Schema>, start: Str) -> Version 
 }
 
 fn Version.trace(self, take inputs: regions.Region) -> List<flows.Flow> {
+  proved require @allows(inputs)
+  claim every codes: List<Int> {
+    result.count(flow => flow.inputs.includes(codes)) == Int((old inputs).includes(codes))
+  }
+
+  claim every flow in result { @is_flow(flow) and is_within(flow.inputs, old inputs) }
+
+  proof region_fits(self, inputs)
   flows.trace(@network.book, @start, inputs)
 }
 
 fn Version.course(self, flow: flows.Flow) -> Course {
+  proved require @is_flow(flow)
+  claim every input: SpecInput {
+    if @network.schema.is_member(input, flow.inputs) { @takes(input, result, flow.rewrites) }
+  } by {
+    allowed_are_inputs(self, input)
+    visits_agree(@network, @first_visit(input), result.path.size)
+  }
+
   @network.named_course(proof_only(@network.tables.list[@start]), flow)
 }
 
 fn Version.region(self, take members: regions.Region) -> Region {
+  proved require @allows(members)
+  claim identical(result.schema, @network.schema) and result.members == old members
+  claim result.suits(@own_fields)
+
+  proof region_fits(self, members)
   Region { schema: @network.schema, members, nameable: @values }
 }
 

@@ -45,6 +45,13 @@ pub fn Rewrites.followed_by(self, later: Rewrites) -> Rewrites {
 
 // Leaves these fields as they began.
 pub fn Rewrites.apart_from(self, fields: Set<Int>) -> Rewrites {
+  claim every input: List<Int> {
+    every field in 0..input.size {
+      result.applied(input)[field]
+        == if fields.has(field) { input[field] } else { @applied(input)[field] }
+    }
+  }
+
   Rewrites(List.filled_by(@constants.size, field => if fields.has(field) {
     none
   } else {

@@ -133,3 +133,20 @@ proof fn nameable_tests_are_valid(region: Region, fields: [Field], tests: [Test]
 
   claim are_valid_tests(fields, tests)
 }
+
+proof fn union_suits(values: Values, merged: Values, older: Values, newer: Values) {
+  about merged.is_union_of(older, newer), values.suit(merged)
+
+  require merged.is_union_of(older, newer)
+
+  claim values.suit(merged) == values.suit_either(older, newer)
+
+  if values is :names(names) and merged is :names(choices) {
+    prove every name in names { choices.has(name) == merged.includes(:name(name)) }
+  }
+}
+
+proof fn merged_tests_agree(merged: [Field], older: [Field], newer: [Field], tests: [Test]) {
+  require are_comparable(older, newer), are_merged(merged, older, newer)
+  claim are_valid_tests(merged, tests) == are_valid_in_either(older, newer, tests)
+}
