@@ -150,6 +150,8 @@ pub fn Network.compare(
 
 // The changes that have this kind, with or without others.
 pub fn Comparison.of_kind(self, kind: Difference) -> List<Change> {
+  claim result == @changes.filter(change => change.kinds.has(kind))
+
   @changes.filter(change => change.kinds.has(kind))
 }
 
@@ -161,11 +163,46 @@ pub fn Comparison.newly_bypassing(
   within: [Test] = [],
   excused: [Text] = [],
 ) -> List<Change> fails Problem {
+  claim terminates
+  claim never panics
+  claim succeeds
+    == ((has_table(@old_tables, table) or has_table(@new_tables, table))
+      and are_valid_tests(@merged_fields(), within)
+      and every ending in excused {
+        has_ending(@old_tables, ending) or has_ending(@new_tables, ending)
+      })
+
+  // Every input that newly bypasses the table is reported, as often as it's in the changes.
+  claim if succeeds {
+    every input: SpecInput {
+      result.count(part => part.inputs.includes(input)) == @changes.count(
+        change => change.inputs.includes(input)
+          and passes_all(within, input)
+          and is_new_bypass(change, table, excused)
+      )
+    }
+  }
+
+  // No input is accused with kinds or courses that it doesn't have.
+  claim if succeeds {
+    every part in result {
+      is_new_bypass(part, table, excused) and any change in @changes { part.is_part_of(change) }
+    }
+  }
+
   _ = table_position(@tables, table)
   for ending in excused { _ = ending_position(@endings, ending) }
   required = @schema.pattern(within)
   var found = List<Change>()
-  for change in @changes {
+  for at, change in @changes {
+    invariant every input: SpecInput {
+      found.count(done => done.inputs.includes(input)) == @changes[..at].count(
+        done => done.inputs.includes(input)
+          and passes_all(within, input)
+          and is_new_bypass(done, table, excused)
+      )
+    }
+
     if not bypasses(change.after, table, excused) or bypasses(change.before, table, excused) {
       continue
     }
@@ -180,6 +217,111 @@ pub fn Comparison.newly_bypassing(
 // An input bypasses nothing in a version that doesn't allow it.
 fn bypasses(course: Course?, table: Str, excused: [Text]) -> Bool {
   course is some(taken) and misses_table(taken.path, taken.outcome, table, excused)
+}
+
+spec fn is_new_bypass(change: Change, table: Str, excused: [Text]) -> Bool {
+  (change.after is some(now) and is_bypass(now.path, now.outcome, table, excused))
+    and not (change.before is some(was) and is_bypass(was.path, was.outcome, table, excused))
+}
+
+spec fn Change.is_part_of(self, whole: Change) -> Bool {
+  @kinds == whole.kinds
+    and @before == whole.before
+    and @after == whole.after
+    and @inputs.declared_fields() == whole.inputs.declared_fields()
+    and (every input: SpecInput {
+      if @inputs.includes(input) { whole.inputs.includes(input) }
+    })
+    and every fields: List<Field> {
+      if whole.inputs.suits(fields) { @inputs.suits(fields) }
+    }
+}
+
+// No new bypass is missed for want of a change, and no other input is accused. This goes by the
+// input's own journeys, and not by the changes.
+pub proof fn new_bypasses_are_exact(
+  older: Network,
+  newer: Network,
+  start: Str,
+  within: [Test],
+  exceptions: [List<Test>],
+  ignored: [Text],
+  table: Str,
+  required: [Test],
+  excused: [Text],
+  trial: Trial,
+) {
+  require older.gives(newer, start, trial)
+
+  claim if older.compare(newer, start, within, exceptions, ignored) returns comparison {
+    if comparison.newly_bypassing(table, required, excused) returns parts {
+      parts.count(part => part.inputs.includes(trial.input)) == Int(
+        is_selected(within, exceptions, trial.input)
+          and passes_all(required, trial.input)
+          and trial.newly_bypasses(table, excused)
+      )
+    }
+  }
+
+  bypass_is_a_difference(trial, table, excused, ignored)
+  if older.compare(newer, start, within, exceptions, ignored) returns comparison {
+    prove every change in comparison.changes {
+      if change.inputs.includes(trial.input) {
+        is_new_bypass(change, table, excused) == trial.newly_bypasses(table, excused)
+      }
+    }
+  }
+}
+
+// Running any of a change's inputs singly succeeds in each version that it has a course for, and
+// gives that course's path, outcome and rewrites.
+pub proof fn changes_agree_with_runs(
+  older: Network,
+  newer: Network,
+  start: Str,
+  within: [Test],
+  exceptions: [List<Test>],
+  ignored: [Text],
+  input: Input,
+) {
+  claim if older.compare(newer, start, within, exceptions, ignored) returns comparison {
+    every change in comparison.changes {
+      if change.inputs.has(input) returns true {
+        (if change.before is some(course) { course.is_run(input, older.run(start, input)) })
+          and if change.after is some(course) { course.is_run(input, newer.run(start, input)) }
+      }
+    }
+  }
+}
+
+spec fn Course.is_run(self, input: Input, journey: Journey) -> Bool {
+  journey.path == @path and journey.outcome == @outcome and every field: Text {
+    journey.fields.get(field) == (@rewrites.get(field) else input.get(field))
+  }
+}
+
+// An edit that's said to change nothing is safe to ship: whatever finished before still does, with
+// the same ending and the same fields.
+pub proof fn no_change_is_hidden(older: Network, newer: Network, start: Str, input: Input) {
+  claim if older.compare(newer, start) returns comparison and comparison.changes.is_empty() {
+    if older.run(start, input) returns was and was.outcome is :finished(_) {
+      newer.run(start, input).outcome == was.outcome
+        and newer.run(start, input).fields == was.fields
+    }
+  }
+
+  if older.run(start, input) returns was {
+    prove older.gives(newer, start, Trial { input: SpecMap.of(input), before: was, after: none })
+      == not is_input(newer.declared_fields(), SpecMap.of(input))
+    prove Trial { input: SpecMap.of(input), before: was, after: none }.differs_in(:removed, [])
+    if newer.run(start, input) returns now {
+      trial = Trial { input: SpecMap.of(input), before: was, after: now }
+      prove older.gives(newer, start, trial)
+      prove if not trial.differs([]) {
+        not trial.differs_in(:outcome, []) and not trial.differs_in(:fields, [])
+      }
+    }
+  }
 }
 
 // Two versions on the same merged fields.

@@ -153,6 +153,17 @@ pub spec fn Trial.differs(self, ignored: [Text]) -> Bool {
   any kind: Difference { @differs_in(kind, ignored) }
 }
 
+// The journey never enters the table, and doesn't finish with an excused ending.
+pub spec fn is_bypass(path: [Hop], outcome: Outcome, table: Str, excused: [Text]) -> Bool {
+  (every hop in path { hop.table != table })
+    and every ending in excused { outcome != :finished(ending) }
+}
+
+pub spec fn Trial.newly_bypasses(self, table: Str, excused: [Text]) -> Bool {
+  (@after is some(now) and is_bypass(now.path, now.outcome, table, excused))
+    and not (@before is some(was) and is_bypass(was.path, was.outcome, table, excused))
+}
+
 // The rest of this file says what the package has to accept. It refuses everything else.
 
 pub spec fn Field.is_valid(self) -> Bool {

@@ -219,7 +219,7 @@ pub fn Report.bypassing(self, table: Str, within: [Test] = [], excused: [Text] =
       result.count(flow => flow.inputs.includes(input)) == @flows.count(
         flow => flow.inputs.includes(input)
           and passes_all(within, input)
-          and is_bypass(flow, table, excused)
+          and is_bypass(flow.path, flow.outcome, table, excused)
       )
     }
   }
@@ -227,7 +227,8 @@ pub fn Report.bypassing(self, table: Str, within: [Test] = [], excused: [Text] =
   // No input is accused that visited the table, or with a path that it didn't take.
   claim if succeeds {
     every bypass in result {
-      is_bypass(bypass, table, excused) and any flow in @flows { is_part_of(bypass, flow) }
+      is_bypass(bypass.path, bypass.outcome, table, excused)
+        and any flow in @flows { is_part_of(bypass, flow) }
     }
   }
 
@@ -240,7 +241,7 @@ pub fn Report.bypassing(self, table: Str, within: [Test] = [], excused: [Text] =
       found.count(done => done.inputs.includes(input)) == @flows[..at].count(
         done => done.inputs.includes(input)
           and passes_all(within, input)
-          and is_bypass(done, table, excused)
+          and is_bypass(done.path, done.outcome, table, excused)
       )
     }
 
@@ -256,11 +257,6 @@ pub fn Report.bypassing(self, table: Str, within: [Test] = [], excused: [Text] =
 fn misses_table(path: [Hop], outcome: Outcome, table: Str, excused: [Text]) -> Bool {
   if path.any(hop => hop.table == table) { return false }
   not (outcome is :finished(ending) and excused.has(ending))
-}
-
-spec fn is_bypass(flow: Flow, table: Str, excused: [Text]) -> Bool {
-  (every hop in flow.path { hop.table != table })
-    and every ending in excused { flow.outcome != :finished(ending) }
 }
 
 spec fn is_part_of(part: Flow, whole: Flow) -> Bool {

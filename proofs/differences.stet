@@ -265,3 +265,14 @@ proof fn removal_is_whole(pair: Pair, change: Change, rewrites: Rewrites) {
     }
   }
 }
+
+// A new bypass is of an added input, or has another route or another outcome.
+proof fn bypass_is_a_difference(trial: Trial, table: Str, excused: [Text], ignored: [Text]) {
+  claim if trial.newly_bypasses(table, excused) { trial.differs(ignored) }
+
+  prove if trial.newly_bypasses(table, excused) {
+    trial.differs_in(:added, ignored)
+      or trial.differs_in(:route, ignored)
+      or trial.differs_in(:outcome, ignored)
+  }
+}
