@@ -15,6 +15,7 @@ part descriptions
 part fields
 part meanings
 part networks
+part pairs
 part problems
 part proofs/agreement
 part proofs/differences
