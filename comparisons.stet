@@ -269,6 +269,23 @@ pub proof fn new_bypasses_are_exact(
       if change.inputs.includes(trial.input) {
         is_new_bypass(change, table, excused) == trial.newly_bypasses(table, excused)
       }
+    } by {
+      // The change's courses are the input's journeys.
+      first = Visit { table: start, fields: trial.input }
+      course_is_journey(
+        older.declared_fields(),
+        older.declared_tables,
+        first,
+        change.before,
+        trial.before,
+      )
+      course_is_journey(
+        newer.declared_fields(),
+        newer.declared_tables,
+        first,
+        change.after,
+        trial.after,
+      )
     }
   }
 }

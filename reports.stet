@@ -101,17 +101,6 @@ pub fn Network.trace(self, start: Str, within: [Test] = [], exceptions: [List<Te
     }
   }
 
-  // Running any of a flow's inputs singly succeeds, and gives the flow's path and outcome.
-  claim if succeeds {
-    every flow in result.flows {
-      every input: Input {
-        if flow.inputs.has(input) returns true {
-          @run(start, input).path == flow.path and @run(start, input).outcome == flow.outcome
-        }
-      }
-    }
-  }
-
   first = table_position(@tables, start)
   nameable = Frozen.of(@schema.everything())
   var named = List<Flow>()
@@ -139,6 +128,26 @@ pub fn Network.trace(self, start: Str, within: [Test] = [], exceptions: [List<Te
     schema: @schema,
     tables: @tables,
     endings: @endings,
+  }
+}
+
+// Running any of a flow's inputs singly succeeds, and gives the flow's path and outcome. If `trace`
+// made this claim itself, an importer couldn't prove that its calls of it don't panic.
+pub proof fn flows_agree_with_runs(
+  network: Network,
+  start: Str,
+  within: [Test],
+  exceptions: [List<Test>],
+) {
+  claim if network.trace(start, within, exceptions) returns report {
+    every flow in report.flows {
+      every input: Input {
+        if flow.inputs.has(input) returns true {
+          network.run(start, input).path == flow.path
+            and network.run(start, input).outcome == flow.outcome
+        }
+      }
+    }
   }
 }
 

@@ -270,22 +270,3 @@ proof fn same_inputs(parts: [Part], branches: [Branch]) {
       == parts.count(part => part.inputs.includes(input))
   }
 }
-
-// Whatever finds a route for one of a flow's inputs, as a single run does, finds the flow's route.
-pub proof fn route_is_shared(book: Rulebook, start: Size, flow: Flow) {
-  require every input: List<Int> {
-    if flow.inputs.includes(input) { flow.describes(book, start, input) }
-  }
-
-  claim every input: List<Int> {
-    every route: Route {
-      if flow.inputs.includes(input)
-          and book.is_route(State { table: start, fields: input }, route) {
-        route == flow.route
-      }
-    }
-  } by {
-    // Both are routes of the same input, and it only has one.
-    routes.route_is_unique(book, State { table: start, fields: input }, route, flow.route)
-  }
-}

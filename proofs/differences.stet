@@ -276,3 +276,17 @@ proof fn bypass_is_a_difference(trial: Trial, table: Str, excused: [Text], ignor
       or trial.differs_in(:outcome, ignored)
   }
 }
+
+proof fn course_is_journey(
+  fields: [Field],
+  tables: [Table],
+  first: Visit,
+  course: Course?,
+  journey: Journey?,
+) {
+  require first.has_course(fields, tables, course), first.has_journey(fields, tables, journey)
+  claim (course is not none) == (journey is not none)
+  claim if course is some(said) and journey is some(taken) {
+    said.path == taken.path and said.outcome == taken.outcome
+  }
+}
