@@ -1,6 +1,7 @@
 #!/bin/sh
 # A program that adds the package can prove that its own calls of it end, and don't panic. It goes
 # over the package's proofs again by stricter rules, so `stet prove` here doesn't show that.
+# Run it from the package's folder. It takes about two minutes the first time.
 set -eu
 
 package=$PWD
@@ -24,10 +25,18 @@ fn longest_loop(network: Network, start: Str) -> Int? {
   loops.map(flow => network.run(start, flow.inputs.example()).path.size).max()
 }
 
+fn bypass_count(older: Network, newer: Network, start: Str) -> Int {
+  claim terminates
+  claim never panics
+
+  older.compare(newer, start).newly_bypassing(start).size
+}
+
 fn main() {
   again = Table { name: "again", rows: [Row { then: :forward("again") }] }
   network = Network([Field.number("n", 0, 9)], [again])
   if longest_loop(network, "again") is some(hops) { Console.print("{hops}") }
+  Console.print("{bypass_count(network, network, "again")}")
 }
 END
 
