@@ -270,7 +270,7 @@ pub proof fn new_bypasses_are_exact(
         is_new_bypass(change, table, excused) == trial.newly_bypasses(table, excused)
       }
     } by {
-      // The change's courses are the input's journeys.
+      // The change's courses are the input's journeys. An importer's search is long without this.
       first = Visit { table: start, fields: trial.input }
       course_is_journey(
         older.declared_fields(),
@@ -328,8 +328,7 @@ pub proof fn no_change_is_hidden(older: Network, newer: Network, start: Str, inp
   }
 
   if older.run(start, input) returns was {
-    prove older.gives(newer, start, Trial { input: SpecMap.of(input), before: was, after: none })
-      == not is_input(newer.declared_fields(), SpecMap.of(input))
+    // If the new version refused the input, that would be a change.
     prove Trial { input: SpecMap.of(input), before: was, after: none }.differs_in(:removed, [])
     if newer.run(start, input) returns now {
       trial = Trial { input: SpecMap.of(input), before: was, after: now }

@@ -73,7 +73,6 @@ fn Version.trace(self, take inputs: regions.Region) -> List<flows.Flow> {
 
   claim every flow in result { @is_flow(flow) and is_within(flow.inputs, old inputs) }
 
-  proof region_fits(self, inputs)
   flows.trace(@network.book, @start, inputs)
 }
 
@@ -94,7 +93,6 @@ fn Version.region(self, take members: regions.Region) -> Region {
   claim identical(result.schema, @network.schema) and result.members == old members
   claim result.suits(@own_fields)
 
-  proof region_fits(self, members)
   Region { schema: @network.schema, members, nameable: @values }
 }
 

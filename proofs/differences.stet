@@ -144,8 +144,6 @@ spec fn Pair.end_apart(self, before: Rewrites, after: Rewrites, codes: [Int]) ->
 proof fn region_fits(version: Version, members: regions.Region) {
   require version.allows(members)
   claim members.bounds.sides.size == version.network.schema.columns.size
-
-  prove members.includes(members.example)
 }
 
 proof fn values_agree(schema: Schema, a: SpecInput, b: SpecInput) {
@@ -269,12 +267,6 @@ proof fn removal_is_whole(pair: Pair, change: Change, rewrites: Rewrites) {
 // A new bypass is of an added input, or has another route or another outcome.
 proof fn bypass_is_a_difference(trial: Trial, table: Str, excused: [Text], ignored: [Text]) {
   claim if trial.newly_bypasses(table, excused) { trial.differs(ignored) }
-
-  prove if trial.newly_bypasses(table, excused) {
-    trial.differs_in(:added, ignored)
-      or trial.differs_in(:route, ignored)
-      or trial.differs_in(:outcome, ignored)
-  }
 }
 
 proof fn course_is_journey(

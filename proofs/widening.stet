@@ -40,26 +40,9 @@ proof fn still_suits(values: Values, wide: Values, narrow: Values) {
   }
 }
 
-proof fn tests_stay_valid(wide: [Field], narrow: [Field], tests: [Test]) {
-  require widens(wide, narrow), are_valid_tests(narrow, tests)
-  claim are_valid_tests(wide, tests)
-}
-
-proof fn assignments_stay_valid(wide: [Field], narrow: [Field], assignments: [(Text, Value)]) {
-  require widens(wide, narrow), are_valid_assignments(narrow, assignments)
-  claim are_valid_assignments(wide, assignments)
-}
-
 proof fn tables_stay_valid(wide: [Field], narrow: [Field], tables: [Table]) {
   require widens(wide, narrow), are_valid_tables(narrow, tables)
   claim are_valid_tables(wide, tables)
-
-  prove every table in tables {
-    every row in table.rows { row.is_valid(wide, tables) }
-  } by {
-    tests_stay_valid(wide, narrow, row.when)
-    assignments_stay_valid(wide, narrow, row.set)
-  }
 }
 
 proof fn input_stays_valid(wide: [Field], narrow: [Field], input: SpecInput) {
@@ -140,10 +123,6 @@ proof fn union_suits(values: Values, merged: Values, older: Values, newer: Value
   require merged.is_union_of(older, newer)
 
   claim values.suit(merged) == values.suit_either(older, newer)
-
-  if values is :names(names) and merged is :names(choices) {
-    prove every name in names { choices.has(name) == merged.includes(:name(name)) }
-  }
 }
 
 proof fn merged_tests_agree(merged: [Field], older: [Field], newer: [Field], tests: [Test]) {
