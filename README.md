@@ -2,6 +2,7 @@
 A Stet package that pushes whole sets of inputs through chained rule tables. The tables' rows test
 ranges and sets, assign constants to fields, and then forward or finish. It tells you which inputs
 reach each ending, which loop, which match nothing, and which bypass a table that they have to visit.
+It also compares two versions of a network, and tells you which inputs an edit affects.
 
 Add it to your project with `stet add PATH/TO/THIS/FOLDER local/tabletrace`. Then:
 
@@ -70,11 +71,62 @@ a backward range or an assignment outside a field's values fails with a `Problem
 Regions, and the tests that you give `trace` and `bypassing`, are always about the original values.
 An input loops when it's sent to a table that it has already entered with all its fields the same.
 
+## Comparing two versions
+This goes on from the first example, and edits intake's first row:
+
+```stet
+  var edited = tables
+  edited[0].rows[0] = Row {
+    when: [at_most("grams", 150)],
+    set: [("zone", :name("home"))],
+    then: :finish("posted"),
+  }
+
+  comparison = network.compare(Network(fields, edited), "intake")
+  for change in comparison.changes { Console.print("{change}") }
+
+  for change in comparison.newly_bypassing("customs", within: [one_of("zone", ["world"])]) {
+    Console.print("These now miss customs: {change.inputs}")
+  }
+```
+```text
+grams is 1..=100 and zone is world: fields; was intake[0] -> posted, setting nothing; now intake[0] -> posted, setting zone to home
+grams is 101..=150 and zone is world: route and fields; was intake[1] -> customs[0] -> posted, setting nothing; now intake[0] -> posted, setting zone to home
+grams is 101..=150 and zone is home: outcome; was intake, where no row matches; now intake[0] -> posted
+These now miss customs: grams is 101..=150 and zone is world
+```
+
+| Call | What it returns |
+|-|-|
+| `older.compare(newer, start, within, exceptions, ignored)` | A comparison of the inputs that `within` and `exceptions` select, as they do for `trace`. `ignored` lists fields whose last values don't matter, such as scratch marks. They still count for loops. |
+| `comparison.changes` | A change for each pair of paths and set of kinds, with its `inputs` and `kinds`. Its `before` and `after` have each version's `path`, `outcome` and `rewrites`. |
+| `comparison.of_kind(kind)` | The changes that have that kind, with or without others. |
+| `comparison.newly_bypassing(table, within, excused)` | The parts of changes that bypass the table in the new version, and didn't in the old. The table and the endings need only be in one version. |
+
+| Kind | What's true of each of the change's inputs |
+|-|-|
+| `:outcome` | It has different endings, or differs between finishing, looping and matching nothing. |
+| `:route` | Its paths have different lists of tables. Row positions don't count. |
+| `:fields` | It finishes in both, and some field ends with different values. Writing the value that it already has is no difference. |
+| `:added`, `:removed` | Only the new version's fields allow it, or only the old's. The change has no other kind, and its `before` or its `after` is none. |
+
+Fields and choices are matched by name, and your tests may name a choice that either version has. A
+field that only one version has is refused, and so is one that's a number in one and a choice in the
+other. So when you add a field, declare it in both versions, though the old one's rows never use it.
+
+A change's `inputs` answer all that a flow's do. The old version's declared order decides the least
+example, for both fields and choices. Choices that only the new version has come after the old ones,
+in the new version's order.
+
+Every old input bypassed a table that only the new version has, unless it was excused. To find all
+that miss a new table, trace the new version and ask for `bypassing`.
+
 ## What's proved
 These hold for any fields and tables, as you wrote them. meanings.stet says what a test, an
 assignment and a journey mean, and what counts as valid. The proofs are only as right as that file.
 - Every call ends, whatever loops the tables have. That doesn't say how soon.
-- Building a network, a run, a trace and each question fail exactly when what you pass isn't valid.
+- Building a network, a run, a trace, a comparison and each question fail exactly when what you pass
+  isn't valid.
 - A run takes the first matching row of each table, and makes its assignments. It ends as a loop at
   the first time that a table and all the fields would repeat, and at no other time. An input that's
   said to loop really would be forwarded forever.
@@ -87,24 +139,39 @@ assignment and a journey mean, and what counts as valid. The proofs are only as 
   order. `endings` lists each row's ending once, so together they miss no flow.
 - The bypasses have every input of the report that's required to visit the table and neither does
   nor is excused. They have no other input, and each keeps its flow's path, outcome and rewrites.
+- Each selected input that two versions treat differently is in exactly one change, which has exactly
+  the kinds that are true of it. No other input is in any. `of_kind` returns just the changes that
+  have the kind.
+- A change has a `before` just if the old version allows its inputs, and an `after` just if the new
+  one does. Running any of them singly there succeeds, and gives that path, outcome and rewrites. A
+  trace there accepts the region's `within` and `exceptions`, which select exactly its inputs.
+- The new bypasses have each selected input that's required to visit the table, bypasses it in the
+  new version and didn't in the old. They have it once, and have no other input. Each keeps its
+  change's kinds, `before` and `after`.
+- If a comparison of every input and field finds no change, whatever finished in the old version
+  finishes in the new one, with the same ending and fields.
 - Nothing panics: no index is out of range, no sum overflows, and no input deepens the stack.
 
 A call can still run out of memory, and then it returns nothing.
 
 `stet add` still reports three loops. It doesn't count the proofs that they end, which
 `stet prove deps` checks. You can put `claim terminates` and `claim never panics` on your own function
-that traces or runs. But a program that traces can't yet say `must terminate` or `must not panic` as
-a whole, since those lines refuse the same code that the claims accept.
+that traces, compares or runs, as slow/importer.sh checks. But a program that traces can't yet say
+`must terminate` or `must not panic` as a whole, since those lines refuse the same code that the
+claims accept.
 
 ## What's only tested
 Whole reports are compared with a separate model that follows every input singly, on 2,000 random
-networks with random fields and starting tables. That also covers these, which aren't proved:
+networks with random fields and starting tables. So are whole comparisons, on 2,000 random edits.
+That also covers these, which aren't proved:
 - The order of flows, and that no path is reported twice.
+- The order of changes and of their kinds, and that no pair of paths is reported twice with the same
+  kinds.
 - That an example is its region's least input.
 
 Which `Problem` a mistake gives, that a region's description is short, and the wording of text are
 tested by examples. No limit on time or memory is proved. tests/scale.tests sets some for many fields,
-for long sets with many exceptions, and for long lists of names.
+for long sets with many exceptions, for long lists of names, and for comparing many flows.
 
 ## Time and memory
 The width of a range costs nothing. What usually counts is the number of paths, and the square of a
@@ -119,7 +186,12 @@ build:
 | 5 tables of 200 rows that rewrite 12 fields and forward to each other | 92,768 | 4 s |
 | A loop of 4,096 hops | 1 | 0.2 s |
 
-The whole run peaks at 230 MB. Each flow keeps a set of values for every field, and up to one
+A comparison traces the old version, and then each of its flows through the new one, so a flow only
+meets the new paths that its own inputs take. But each flow is tried against the rows on its way, so
+that takes several times as long as a trace. A new first row in the second of those firewalls gives
+4,759 changes in 4 s. A network keeps a copy of its tables for this.
+
+The whole run peaks at 200 MB. Each flow keeps a set of values for every field, and up to one
 exception for each row that it has passed. A trace of one row on 100,000 fields takes 50 MB.
 
 The package sets no limit, and some small networks are too much for it. Thirty tables that each
@@ -130,4 +202,4 @@ NP-complete, and it's slowest for a row that earlier rows only hide between them
 - On many fields, it can grow exponentially. 300 random rows on 40 yes-or-no fields take 3 s. So do 66
   rows on 20 fields, if they tie each field to the next, and each further field doubles that.
 
-If you don't trust the tables, run the trace under a limit on its time and memory.
+If you don't trust the tables, run the trace or the comparison under a limit on its time and memory.
