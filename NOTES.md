@@ -45,5 +45,5 @@ There are none.
 - A name to ignore that isn't a field is refused.
 - A change's region can be asked about any input whose values each belong to either version. If
   neither version allows that whole input, it's in no change.
-- Where the versions give a field different values, a change's `within` lists the values that pass,
-  and never those that don't, since one version couldn't name the other's choices.
+- If a version that allows a change's inputs lacks some of a field's values, the change's `within`
+  lists the values that pass, and never those that don't, since that version couldn't name them all.
