@@ -1,7 +1,12 @@
 # Notes
 
 ## Open questions
-There are none.
+- Which field gives way when a region can't follow the rules for usual values on every field at once?
+  The ticket doesn't say. For now, every usual value that can be kept exactly is settled before any
+  nearest number is. Within each of those steps, the field that was declared first wins, and a later
+  one chooses among the inputs that are left. So in 1 to 100 grams, except 41 to 60 home and 45 to 70
+  world, a usual 42 grams and home gives 42 world. A usual 50 grams and home gives 40 home, though 44
+  world is nearer.
 
 ## What must always hold
 1. Every input that I start with is in a reported region, and no other input is.
@@ -20,6 +25,10 @@ There are none.
 11. If I run any input of a change singly, in each version that allows it, I get that version's
     reported path, outcome and rewrites.
 12. Every new bypass is reported, and no other input is accused.
+13. An example with usual values is one of its region's inputs. If the region has an input with all of
+    my usual values, the example has them all.
+14. With no usual values, the example is the region's least input. Asking for a plain example can't
+    fail.
 
 ## Other rules
 - An input that stops before a required table bypasses it, whether it finishes, loops or matches
@@ -47,3 +56,5 @@ There are none.
   neither version allows that whole input, it's in no change.
 - If a version that allows a change's inputs lacks some of a field's values, the change's `within`
   lists the values that pass, and never those that don't, since that version couldn't name them all.
+- The order in which usual values are given makes no difference to the example.
+- A usual value that its field can have is never refused, even if the region has no input with it.
