@@ -22,8 +22,10 @@ part proofs/differences
 part proofs/widening
 part reports
 part rules
+part usual
 part versions
 
+import ./core/examples { Usual }
 import ./core/flows
 import ./core/patterns { Bounds, Condition, Pattern }
 import ./core/regions
