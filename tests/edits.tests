@@ -56,7 +56,7 @@ fn model_bypasses(taken: Journey?, table: Str, excused: [Text]) -> Bool {
 }
 
 // The values of both versions, in the order that README.md gives for the least example.
-fn fields_of_both(older: Sample, newer: Sample) -> List<Field> {
+pub fn fields_of_both(older: Sample, newer: Sample) -> List<Field> {
   older.fields.map(field => {
     other = newer.fields.first_where(other => other.name == field.name) else panic("both have it")
     values: Values = match (field.values, other.values) {
@@ -124,7 +124,7 @@ fn edited(edit rng: Rng, older: Sample) -> Sample {
 }
 
 // Fields are only compared if both versions finish, so many of these samples finish more often.
-fn some_versions(edit rng: Rng) -> (Sample, Sample) {
+pub fn some_versions(edit rng: Rng) -> (Sample, Sample) {
   var older = some_sample(edit rng)
   share = pick(edit rng, [0.0, 0.5, 0.8])
   for edit table in older.tables {
