@@ -70,10 +70,15 @@ fn Candidates.keep(edit self, field: Size, values: Spans) -> Bool {
 fn Candidates.keep_nearest(edit self, field: Size, usual: Int) {
   proved require field < @known.size
 
-  var lowest: i128 = 0
+  // No candidate has a rank below `lowest`. Leaving those numbers out saves searching them again.
+  var lowest: i128 = 0, untried = spans.everything()
   while lowest < rank(@known[field], usual) {
     middle = (lowest + rank(@known[field], usual)) / 2
-    if not @keep(field, ranked_up_to(middle, usual)) { lowest = middle + 1 }
+    nearer = ranked_up_to(middle, usual)
+    if not @keep(field, nearer.intersection(untried)) {
+      lowest = middle + 1
+      untried = nearer.complement()
+    }
   }
 
   _ = @keep(field, spans.between(@known[field], @known[field]))

@@ -1,7 +1,7 @@
-// Times traces of large networks of several shapes, and a comparison of two, and checks every
-// example by running it.
+// Times traces of large networks of several shapes, a comparison of two, and examples with usual
+// values. It checks every example by running it.
 import random { Rng }
-import tabletrace { Action, Change, Field, Hop, Network, Row, Table, Test, among, between }
+import tabletrace { Action, Change, Field, Hop, Network, Row, Table, Test, Value, among, between }
 
 data Mismatch { shape: Text, flow: Text }
 
@@ -139,6 +139,22 @@ fn is_dropped_port(change: Change, older: Network, newer: Network) -> Bool {
     and newer.run("t0", example).path == after.path
 }
 
+fn measure_usual_port(port_number: Int) {
+  shape = "a usual port of {port_number} in 3 firewalls of 2,000 rows"
+  network = firewalls(3, 2000)
+  flows = network.trace("t0").flows
+  usual: Map<Text, Value> = Map.of_pairs([("f2", Value.number(port_number))])
+
+  start = Clock.monotonic()
+  examples = flows.map(flow => flow.inputs.example_near(usual))
+  time = Clock.monotonic() - start
+  Console.print("{shape}: {examples.size} examples in {time.ms()} ms")
+  if examples.size != 44_563 or time > 60s { fail Mismatch { shape, flow: "not all in a minute" } }
+  for at, flow in flows {
+    if network.run("t0", examples[at]).path != flow.path { fail Mismatch { shape, flow: "{flow}" } }
+  }
+}
+
 fn main() {
   measure("a router of 10,000 prefixes", router(10_000))
   measure("a firewall of 5,000 rows", firewalls(1, 5000))
@@ -148,4 +164,5 @@ fn main() {
   measure("a chain of 5,000 tables", chain(5000))
   measure("a loop of 4,096 hops", counter(12), List.filled_by(12, i => among("f{i}", [0])))
   measure_dropped_port()
+  measure_usual_port(443)
 }

@@ -155,3 +155,33 @@ test "versions with 4,096 flows each are compared without trying every pair of f
 
   expect count == 4096
 }
+
+test "usual values for 20,000 fields take time in step with the fields" {
+  fields = numbered_fields(20_000, 9)
+  within = fields.map(field => at_most(field.name, 5))
+  report = one_table(fields, []).trace("only", within, [[among("f7", [5]), among("f9", [5])]])
+  value = Value.number(each(5, 9))
+  usual = Map.of(fields, field => (field.name, value))
+  example = tasks.isolated(limits: Limits { cpu: :total(100ms) }, () => {
+    report.flows[0].inputs.example_near(usual)
+  })
+
+  expect example.all((name, found) => found == :number(if name == "f9" { 4 } else { 5 }))
+}
+
+test "the nearest number is found beyond a wide gap that only 2,000 exceptions make between them" {
+  width = 1 << 40
+  exceptions = List.filled_by(2000, i => {
+    tests: List<Test> = [among("f0", [i % 2]), between("f1", i / 2 * width, (i / 2 + 1) * width)]
+    tests
+  })
+
+  fields = [Field.number("f0", 0, 1), Field.number("f1", Int.min_value(), Int.max_value())]
+  report = one_table(fields, []).trace("only", [], exceptions)
+  (usual, nearest) = each((500 * width, -1), (500 * width + 1, 1000 * width + 1))
+  example = tasks.isolated(limits: Limits { cpu: :total(300ms) }, () => {
+    report.flows[0].inputs.example_near(Map.of_pairs([("f1", Value.number(usual))]))
+  })
+
+  expect example["f1"] == :number(nearest)
+}
