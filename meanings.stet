@@ -164,6 +164,63 @@ pub spec fn Trial.newly_bypasses(self, table: Str, excused: [Text]) -> Bool {
     and not (@before is some(was) and is_bypass(was.path, was.outcome, table, excused))
 }
 
+pub spec fn has_usual(input: SpecInput, usual: Map<Text, Value>, field: Str) -> Bool {
+  usual.get(field) is some(value) and input.get(field) == value
+}
+
+pub spec fn has_all_usual(input: SpecInput, usual: Map<Text, Value>) -> Bool {
+  every field, value in usual { input.get(field) == value }
+}
+
+// An example, and another input that could have been given for the same usual values.
+pub spec data Contest {
+  fields: List<Field>,
+  usual: Map<Text, Value>,
+  example: SpecInput,
+  rival: SpecInput,
+}
+
+// In the first few fields, the rival has each usual value that the example has.
+pub spec fn Contest.rival_loses_none(self, count: Int) -> Bool {
+  opaque
+  every at, field in @fields {
+    if at < count and has_usual(@example, @usual, field.name) {
+      has_usual(@rival, @usual, field.name)
+    }
+  }
+}
+
+// Only the rival has this field's usual value, and it gives up no earlier field's for that.
+pub spec fn Contest.rival_gains(self, at: Int) -> Bool {
+  field = @fields.get(at) else return false
+  has_usual(@rival, @usual, field.name)
+    and not has_usual(@example, @usual, field.name)
+    and @rival_loses_none(at)
+}
+
+// In the first few fields, the two agree wherever there's a usual number.
+pub spec fn Contest.has_same_numbers(self, count: Int) -> Bool {
+  opaque
+  every at, field in @fields {
+    if at < count and @usual.get(field.name) is some(:number(_)) {
+      @rival.get(field.name) == @example.get(field.name)
+    }
+  }
+}
+
+// The rival is nearer to this field's usual number, or as near and lower. For that, it gives up no
+// usual value, and no earlier field's nearest.
+pub spec fn Contest.rival_is_nearer(self, at: Int) -> Bool {
+  field = @fields.get(at) else return false
+  @usual.get(field.name) is some(:number(wanted))
+    and @example.get(field.name) is some(:number(given))
+    and @rival.get(field.name) is some(:number(other))
+    and ((other - wanted).abs() < (given - wanted).abs()
+      or ((other - wanted).abs() == (given - wanted).abs() and other < given))
+    and @rival_loses_none(@fields.size)
+    and @has_same_numbers(at)
+}
+
 // The rest of this file says what the package has to accept. It refuses everything else.
 
 pub spec fn Field.is_valid(self) -> Bool {
@@ -206,6 +263,12 @@ pub spec fn are_valid_assignments(fields: [Field], assignments: [(Text, Value)])
       and every (other_name, other_value) in assignments {
         other_name != name or other_value == value
       }
+  }
+}
+
+pub spec fn are_valid_usual_values(fields: [Field], usual: Map<Text, Value>) -> Bool {
+  every name, value in usual {
+    any field in fields { field.name == name and field.values.includes(value) }
   }
 }
 
