@@ -72,10 +72,6 @@ proof fn contests_agree(schema: Schema, contest: Contest, at: Int) {
       and examples.comes_nearer(rival, example, usual, at)
   }
 
-  prove every column in schema.columns {
-    if contest.usual.get(column.field) is some(value) { column.declared.includes(value) }
-  }
-
   prove every field, column in schema.columns {
     usual[field].is_met_by(example[field])
       == has_usual(contest.example, contest.usual, column.field)

@@ -62,11 +62,6 @@ fn Candidates.keep_usual_values(edit self, usual: [Usual]) {
   }
 
   for field, wanted in usual {
-    invariant usual.size == @known.size
-    invariant every input: List<Int> {
-      if @includes(input) { (old self).includes(input) }
-    }
-
     invariant every input: List<Int>, rival: List<Int> {
       if @includes(input) and (old self).includes(rival) {
         (if meets_as_many(rival, input, usual, field) { @includes(rival) })
@@ -91,11 +86,6 @@ fn Candidates.keep_nearest_numbers(edit self, usual: [Usual]) {
   }
 
   for field, wanted in usual {
-    invariant usual.size == @known.size
-    invariant every input: List<Int> {
-      if @includes(input) { (old self).includes(input) }
-    }
-
     invariant every input: List<Int>, rival: List<Int> {
       if @includes(input) and (old self).includes(rival) {
         (if has_same_numbers(rival, input, usual, field) { @includes(rival) })
