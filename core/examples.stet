@@ -197,7 +197,7 @@ fn ranked_up_to(highest: i128, usual: Int) -> Spans {
   proved require 0 <= highest <= 1 << 65
   claim every n: Int { result.includes(n) == (rank(n, usual) <= highest) }
 
-  low = max(usual - (highest + 1) / 2, Int.min_value())
+  low = max(usual - highest / 2 - highest % 2, Int.min_value())
   high = min(usual + highest / 2, Int.max_value())
   spans.between(Int(low), Int(high))
 }
