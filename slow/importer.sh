@@ -15,7 +15,7 @@ stet add "$package" local/tabletrace
 cat >src/main.stet <<'END'
 must only panic explicitly
 
-import local/tabletrace { Field, Network, Row, Table }
+import local/tabletrace { Field, Input, Network, Row, Table }
 
 fn longest_loop(network: Network, start: Str) -> Int? {
   claim terminates
@@ -32,11 +32,19 @@ fn bypass_count(older: Network, newer: Network, start: Str) -> Int {
   older.compare(newer, start).newly_bypassing(start).size
 }
 
+fn usual_examples(network: Network, start: Str, usual: Input) -> List<Input> {
+  claim terminates
+  claim never panics
+
+  network.trace(start).flows.map(flow => flow.inputs.example_near(usual))
+}
+
 fn main() {
   again = Table { name: "again", rows: [Row { then: :forward("again") }] }
   network = Network([Field.number("n", 0, 9)], [again])
   if longest_loop(network, "again") is some(hops) { Console.print("{hops}") }
   Console.print("{bypass_count(network, network, "again")}")
+  Console.print("{usual_examples(network, "again", Map.of_pairs([("n", :number(5))]))}")
 }
 END
 
