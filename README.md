@@ -66,10 +66,45 @@ a backward range or an assignment outside a field's values fails with a `Problem
 | `report.reaching(ending)`, `loops()`, `unmatched()` | The flows with that outcome. `endings()` lists the names. |
 | `report.bypassing(table, within, excused)` | The parts of flows that never enter the table. `within` says which inputs have to, and `excused` lists endings that needn't. |
 | `flow.inputs.example()`, `has(input)` | The region's least input, and whether it has a given one. |
+| `flow.inputs.example_near(usual)` | The region's input that's most like your usual values, as the next section explains. |
 | `flow.inputs.within()`, `exceptions()` | The region as tests, in the form that `trace` takes. |
 
 Regions, and the tests that you give `trace` and `bypassing`, are always about the original values.
 An input loops when it's sent to a table that it has already entered with all its fields the same.
+
+## Examples with usual values
+The least input is seldom one that anybody would send. To get a likelier one, give usual values for
+any of the fields. This goes on from the first example:
+
+```stet
+  for flow in report.flows {
+    example = flow.inputs.example_near(
+      Map.of_pairs([("grams", :number(500)), ("zone", :name("world"))])
+    )
+
+    Console.print("{example["grams"]} grams, {example["zone"]}")
+  }
+```
+```text
+100 grams, world
+500 grams, world
+2001 grams, world
+2002 grams, world
+500 grams, home
+```
+
+The example is always one of the region's inputs, as it came in. It's chosen in three steps:
+1. A field gets its usual value if the region has inputs with that value.
+2. A number that didn't gets the nearest value that those inputs do have, or the lower of two that are
+   equally near. A choice that didn't is treated as if it had no usual value.
+3. The remaining fields are as low as they can be.
+
+Each step takes the fields in their declared order, and chooses among the inputs that have every value
+settled so far. So if two usual values can't go together, the field that was declared first keeps its
+own. No usual value is given up to bring another field nearer.
+
+An unknown field, the wrong kind of value, or a value that the field can't have fails with a `Problem`
+that names the field. For a change's region, a value need only belong to one version.
 
 ## Comparing two versions
 This goes on from the first example, and edits intake's first row:
@@ -114,8 +149,8 @@ Fields and choices are matched by name, and your tests may name a choice that ei
 field that only one version has is refused, and so is one that's a number in one and a choice in the
 other. So when you add a field, declare it in both versions, though the old one's rows never use it.
 
-A change's `inputs` answer all that a flow's do. The old version's declared order decides the least
-example, for both fields and choices. Choices that only the new version has come after the old ones,
+A change's `inputs` answer all that a flow's do. The old version's declared order decides their
+examples, for both fields and choices. Choices that only the new version has come after the old ones,
 in the new version's order.
 
 Every old input bypassed a table that only the new version has, unless it was excused. To find all
@@ -135,6 +170,9 @@ assignment and a journey mean, and what counts as valid. The proofs are only as 
   the flow's rewrites, and with its other fields unchanged.
 - A region's `has` says just which inputs it has, and its example is one of them. Its `within` and
   `exceptions` select exactly those inputs, and `trace` accepts them.
+- An example with usual values is one of the region's inputs. It has them all if any input of the
+  region does, and with none it's the plain example. It keeps the usual values and has the nearest
+  numbers that steps 1 and 2 call for.
 - `reaching`, `loops` and `unmatched` return exactly the flows with that outcome, in the report's
   order. `endings` lists each row's ending once, so together they miss no flow.
 - The bypasses have every input of the report that's required to visit the table and neither does
@@ -154,11 +192,11 @@ assignment and a journey mean, and what counts as valid. The proofs are only as 
 
 A call can still run out of memory, and then it returns nothing.
 
-`stet add` still reports three loops. It doesn't count the proofs that they end, which
-`stet prove deps` checks. You can put `claim terminates` and `claim never panics` on your own function
-that traces, compares or runs, as slow/importer.sh checks. But a program that traces can't yet say
-`must terminate` or `must not panic` as a whole, since those lines refuse the same code that the
-claims accept.
+`stet add` still reports four loops and a call of `panic`. It doesn't count the proofs that the loops
+end and the call is never reached, which `stet prove deps` checks. You can put `claim terminates` and
+`claim never panics` on your own function that traces, compares, runs or asks for examples, as
+slow/importer.sh checks. But a program that traces can't yet say `must terminate` or `must not panic`
+as a whole, since those lines refuse the same code that the claims accept.
 
 ## What's only tested
 Whole reports are compared with a separate model that follows every input singly, on 2,000 random
@@ -169,9 +207,13 @@ That also covers these, which aren't proved:
   kinds.
 - That an example is its region's least input.
 
+Examples with usual values are compared with a model too, on 1,000 random edits and 2,000 regions with
+many exceptions. Only tests show that their remaining fields are as low as they can be.
+
 Which `Problem` a mistake gives, that a region's description is short, and the wording of text are
 tested by examples. No limit on time or memory is proved. tests/scale.tests sets some for many fields,
-for long sets with many exceptions, for long lists of names, and for comparing many flows.
+for long sets with many exceptions, for long lists of names, for comparing many flows, and for usual
+values on many fields or in a wide gap.
 
 ## Time and memory
 The width of a range costs nothing. What usually counts is the number of paths, and the square of a
@@ -190,6 +232,10 @@ A comparison traces the old version, and then each of its flows through the new 
 meets the new paths that its own inputs take. But each flow is tried against the rows on its way, so
 that takes several times as long as a trace. A new first row in the second of those firewalls gives
 4,759 changes in 4 s. A network keeps a copy of its tables for this.
+
+Finding examples with a usual port for all 44,563 of the firewalls' flows takes 0.05 s. Each usual
+value can cost a search of the region, like the one that a trace makes for a row. A number that the
+region lacks can cost about 65 more, however far away the nearest is.
 
 The whole run peaks at 200 MB. Each flow keeps a set of values for every field, and up to one
 exception for each row that it has passed. A trace of one row on 100,000 fields takes 50 MB.
