@@ -169,28 +169,31 @@ assignment and a journey mean, and what counts as valid. The proofs are only as 
 - Running any of a flow's inputs singly succeeds, and gives the flow's path and outcome. It ends with
   the flow's rewrites, and with its other fields unchanged.
 - A region's `has` says just which inputs it has, and its example is one of them. Its `within` and
-  `exceptions` select exactly those inputs, and `trace` accepts them.
-- An example with usual values is one of the region's inputs. It has them all if any input of the
-  region does, and with none it's the plain example. It keeps the usual values and has the nearest
-  numbers that steps 1 and 2 call for.
+  `exceptions` select exactly those inputs, and a trace of its network accepts them. For a change, that
+  holds in each of the two versions that allows its inputs.
+- An example with usual values is one of the region's inputs. It has all of your usual values if any
+  input of the region does. If you give none, it's the plain example.
+- Where it can't have them all, it keeps each usual value that it can, and then has the nearest numbers
+  that are left. In both steps, a field that was declared earlier wins.
 - `reaching`, `loops` and `unmatched` return exactly the flows with that outcome, in the report's
   order. `endings` lists each row's ending once, so together they miss no flow.
-- The bypasses have every input of the report that's required to visit the table and neither does
-  nor is excused. They have no other input, and each keeps its flow's path, outcome and rewrites.
-- Each selected input that two versions treat differently is in exactly one change, which has exactly
+- `bypassing` returns exactly the traced inputs that have to visit the table, never enter it and aren't
+  excused. Each keeps its flow's path, outcome and rewrites.
+- Each selected input that differs in any of the five kinds is in exactly one change, which has exactly
   the kinds that are true of it. No other input is in any. `of_kind` returns just the changes that
   have the kind.
-- A change has a `before` just if the old version allows its inputs, and an `after` just if the new
-  one does. Running any of them singly there succeeds, and gives that path, outcome and rewrites. A
-  trace there accepts the region's `within` and `exceptions`, which select exactly its inputs.
-- The new bypasses have each selected input that's required to visit the table, bypasses it in the
-  new version and didn't in the old. They have it once, and have no other input. Each keeps its
-  change's kinds, `before` and `after`.
+- A change has a `before` exactly when the old version allows its inputs, and an `after` exactly when
+  the new one does. Running any of them singly in that version succeeds, and gives that path, outcome
+  and rewrites.
+- `newly_bypassing` returns exactly the selected inputs that have to visit the table, bypass it in the
+  new version and didn't in the old. Each comes once, with its change's kinds, `before` and `after`.
+  So an empty answer doesn't show that nothing misses the table, least of all a new table.
 - If a comparison of every input and field finds no change, whatever finished in the old version
   finishes in the new one, with the same ending and fields.
-- Nothing panics: no index is out of range, no sum overflows, and no input deepens the stack.
+- Nothing panics: no index is out of range, no sum overflows, and the stack never runs out.
 
-A call can still run out of memory, and then it returns nothing.
+These rules are about the values that calls return. That a printed region, flow or change says the
+same is only tested. A call can also still run out of memory, and then it never returns.
 
 `stet add` still reports four loops and a call of `panic`. It doesn't count the proofs that the loops
 end and the call is never reached, which `stet prove deps` checks. You can put `claim terminates` and
@@ -210,7 +213,7 @@ That also covers these, which aren't proved:
 Examples with usual values are compared with a model too, on 1,000 random edits and 2,000 regions with
 many exceptions. Only tests show that their remaining fields are as low as they can be.
 
-Which `Problem` a mistake gives, that a region's description is short, and the wording of text are
+Which `Problem` a mistake gives, that a region's description is short, and all printed text are
 tested by examples. No limit on time or memory is proved. tests/scale.tests sets some for many fields,
 for long sets with many exceptions, for long lists of names, for comparing many flows, and for usual
 values on many fields or in a wide gap.
