@@ -70,3 +70,78 @@ README.md's postal network.
   took its flow's path, and the slowest took 42 ms.
 - Printing a `Problem` that's nested a million deep, which works. `stet add` reports what README.md
   says it does, and `stet prove deps` passes.
+
+## 2027-01-08, of 8e4f3a0
+A second look at the same code. I found no wrong answer and no panic, but three more inputs that take
+minutes. Times are from `stet build` of a program that imports the package, and varied from run to run.
+
+### Bugs
+**1. A table of 140 rows takes over 15 minutes to trace if its `kind` field is declared last.**
+- Input: a price list where each of k kinds of item is priced by a measure of its own, in 20 bands.
+  Trace every input.
+  ```stet
+  measures = List.filled_by(k, i => Field.number("x{i}", 0, 1999))
+  kind = Field.choice("kind", List.filled_by(k, i => "k{i}"))
+  rows = List.filled_by(k * 20, i => Row {
+    when: [one_of("kind", ["k{i / 20}"]), between("x{i / 20}", i % 20 * 100, i % 20 * 100 + 99)],
+    then: :finish("priced"),
+  })
+  ```
+- Right answer: a flow for each row, at once, as it gives when `kind` is declared first. README.md warns
+  of exponential time "on many fields", with 20 and 40 as its examples, and of hidden rows. Here there
+  are 7 or 8 fields, and no two rows overlap. Nothing says that the fields' order affects the time.
+- What it did:
+
+  | k | Rows | Fields `[kind] + measures` | Fields `measures + [kind]` |
+  |-:|-:|-:|-:|
+  | 5 | 100 | under 1 ms | 3.5 s |
+  | 6 | 120 | under 1 ms | 125 s |
+  | 7 | 140 | under 1 ms | stopped after 900 s |
+
+  It can also come after a quick trace. With k of 6, give `kind` a further choice, "other", that no row
+  takes. The trace takes under 1 ms, but `bypassing` an unused table, for every kind but that, takes 124 s.
+
+Bugs 2 and 3 use nested size classes, on number fields that are each 0 to 100,000:
+```stet
+classes = List.filled_by(n, i => Row {
+  when: names.map(name => at_most(name, 10 * (i + 1))),
+  then: :finish("sent"),
+})
+```
+
+**2. Comparing a one-row edit of 1,000 rows on two fields takes 12 minutes.**
+- Input: `names` is length and width. In the new version, the last row finishes with "held".
+- Right answer: one change, in seconds. This may be the last review's bug 1 in a worse form, so try a
+  fix on both. Here time grows nearly with the fourth power of the rows, where the worst that README.md
+  gives for two fields is the cube.
+- What it did: it found the one change in 4 s with n of 250, 54 s with 500, and 737 s with 1,000. A trace
+  of the 1,000 rows takes 0.05 s.
+
+**3. Examples with one usual value take four minutes, where the trace took half a second.**
+- Input: `names` is length, width and height, and n is 3,000. Trace every input, and ask each of the
+  3,001 flows for `example_near` with a usual height of 5.
+- Right answer: in seconds. Every flow has inputs of that height, and README.md says that such a value
+  costs a search "like the one that a trace makes for a row". So all of them should cost about one trace.
+- What it did: it took 228 s. It took 6 s with n of 1,000, and 47 s with 2,000.
+
+### For the owner to decide
+README.md or NOTES.md allows each of these, but they could hurt a user.
+- **A slip in the starting set gives an all-clear.** `exceptions: [[]]` leaves out every input, so a
+  trace has no flows, and comparing two different networks finds no change. A trace within both
+  `one_of("zone", ["home"])` and `one_of("zone", ["world"])`, meant as either, is empty too.
+- **A printed loop doesn't always say where it starts.** README.md's fourth flow ends "back to
+  intake[1]", but has two hops of that name. Only the second is in the loop.
+- **One new choice makes every change list all the old ones.** Add a choice to a field of 20,000 that no
+  row tests, and change the endings of 1,000 rows. The changes' regions then print as 149 MB.
+- **A missing start table doesn't name the version.** A comparison says "there's no table named
+  intake" whichever one lacks it.
+
+### What else I tried
+- 8,000 random edits, against a separate model in Python that reads the printed text back. They had
+  fields with gaps and values at both ends of Int, reordered fields and choices, starting exceptions and
+  ignored fields. All 41,023 flows, changes, bypasses and new bypasses had the right inputs, text and
+  order, and the right examples with and without usual values.
+- README.md's three examples, which print what it shows. A network with no fields, and 200 tasks that
+  trace one network, were right too.
+- 10,000 address rewrites, 20,000 choices with a row each, 1,000 yes-or-no fields and a hop count of
+  1,024. Each traced in under 10 s.
