@@ -1,12 +1,7 @@
 # Notes
 
 ## Open questions
-- Which field gives way when a region can't follow the rules for usual values on every field at once?
-  The ticket doesn't say. For now, every usual value that can be kept exactly is settled before any
-  nearest number is. Within each of those steps, the field that was declared first wins, and a later
-  one chooses among the inputs that are left. So in 1 to 100 grams, except 41 to 60 home and 45 to 70
-  world, a usual 42 grams and home gives 42 world. A usual 50 grams and home gives 40 home, though 44
-  world is nearer.
+None.
 
 ## What must always hold
 1. Every input that I start with is in a reported region, and no other input is.
@@ -58,3 +53,5 @@
   lists the values that pass, and never those that don't, since that version couldn't name them all.
 - The order in which usual values are given makes no difference to the example.
 - A usual value that its field can have is never refused, even if the region has no input with it.
+- In 1 to 100 grams, except 41 to 60 home and 45 to 70 world, a usual 50 grams and home gives 40 home,
+  though 44 world is nearer. Exact usual values come before nearest numbers.
