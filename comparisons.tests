@@ -1,6 +1,7 @@
 import ./parcels { parcel }
 import ./post {
-  Post, customs, post, posting, with_eu, with_fields, with_first_row, with_stamp, without_customs,
+  Post, customs, post, posting, with_eu, with_fields, with_first_row, with_screening, with_stamp,
+  without_customs,
 }
 
 fn compared_with(newer: Network) -> Comparison { post().network().compare(newer, "intake") }
@@ -147,4 +148,24 @@ test "a required table and an excused ending need only be in one version" {
   expect losing.newly_bypassing("customs", excused: ["lost"]).is_empty()
   expect summaries(losing.newly_bypassing("customs", excused: ["posted"]))
     == ["grams is 1..=100: outcome"]
+}
+
+test "the edit that brings in a required table gets no all-clear" {
+  world = one_of("zone", ["world"])
+  bypasses = with_screening().trace("intake").bypassing("screening", within: [world])
+  expect bypasses.map(flow => "{flow.inputs}") == ["grams is 1..=100 and zone is world"]
+
+  comparison = compared_with(with_screening())
+  expect comparison.newly_bypassing("customs", within: [world]).is_empty()
+  expect comparison.newly_bypassing("screening", within: [world]) fails _
+}
+
+test "a required table that's taken out is newly bypassed by all that went through it" {
+  comparison = compared_with(without_customs())
+  bypasses = comparison.newly_bypassing("customs", within: [one_of("zone", ["world"])])
+  expect bypasses.map(change => "{change.inputs}") == [
+    "grams is 101..=2000 and zone is world",
+    "grams is 2001 and zone is world",
+    "grams is 2002..=30000 and zone is world",
+  ]
 }

@@ -44,6 +44,13 @@ pub fn with_stamp() -> Network {
   edited.network()
 }
 
+pub fn with_screening() -> Network {
+  var edited = post()
+  edited.intake[1].then = :forward("screening")
+  edited.others.push(Table { name: "screening", rows: [Row { then: :forward("customs") }] })
+  edited.network()
+}
+
 pub fn without_customs() -> Network {
   var edited = Post { ..post(), others: [] }
   edited.intake[1].then = :finish("posted")
