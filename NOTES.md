@@ -24,6 +24,8 @@ None.
     my usual values, the example has them all.
 14. With no usual values, the example is the region's least input. Asking for a plain example can't
     fail.
+15. If I ask for the new bypasses of a table that my old version lacks, I'm refused, and never told
+    that there are none.
 
 ## Other rules
 - An input that stops before a required table bypasses it, whether it finishes, loops or matches

@@ -166,7 +166,7 @@ pub fn Comparison.newly_bypassing(
   claim terminates
   claim never panics
   claim succeeds
-    == ((has_table(@old_tables, table) or has_table(@new_tables, table))
+    == (has_table(@old_tables, table)
       and are_valid_tests(@merged_fields(), within)
       and every ending in excused {
         has_ending(@old_tables, ending) or has_ending(@new_tables, ending)

@@ -137,12 +137,12 @@ test "an added input may be a new bypass, and a removed one never is" {
     == summaries(comparison.of_kind(:added))
 }
 
-test "a required table and an excused ending need only be in one version" {
+test "a required table need only be in the old version, and an excused ending in either" {
   comparison = compared_with(without_customs())
   expect summaries(comparison.newly_bypassing("customs")) == summaries(comparison.changes)
   expect comparison.newly_bypassing("stamp") fails :unknown_table("stamp")
   expect comparison.newly_bypassing("customs", excused: ["lost"]) fails :unknown_ending("lost")
-  expect compared_with(with_stamp()).newly_bypassing("stamp").is_empty()
+  expect compared_with(with_stamp()).newly_bypassing("stamp") fails _
 
   losing = compared_with(with_first_row(Row { ..posting(100), then: :finish("lost") }))
   expect losing.newly_bypassing("customs", excused: ["lost"]).is_empty()

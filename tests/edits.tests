@@ -212,11 +212,16 @@ fn expect_agreement(seed: Int) {
   expect_changes(comparison.of_kind(kind), started, fate => fate.kinds.has(kind))
 
   tables = older.tables + newer.tables
-  table = pick(edit rng, tables).name
+  var table = pick(edit rng, tables).name
   required = some_tests(edit rng, fields)
   excused = ending_names.filter(ending => {
     tables.any(other => other.rows.any(row => row.then == :finish(ending))) and rng.chance(0.5)
   })
+
+  if older.tables.all(other => other.name != table) {
+    expect comparison.newly_bypassing(table, required, excused) fails _
+    table = pick(edit rng, older.tables).name
+  }
 
   bypasses = comparison.newly_bypassing(table, required, excused)
   expect_changes(bypasses, started, fate => {
