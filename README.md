@@ -136,7 +136,7 @@ These now miss customs: grams is 101..=150 and zone is world
 | `older.compare(newer, start, within, exceptions, ignored)` | A comparison of the inputs that `within` and `exceptions` select, as they do for `trace`. `ignored` lists fields whose last values don't matter, such as scratch marks. They still count for loops. |
 | `comparison.changes` | A change for each pair of paths and set of kinds, with its `inputs` and `kinds`. Its `before` and `after` have each version's `path`, `outcome` and `rewrites`. |
 | `comparison.of_kind(kind)` | The changes that have that kind, with or without others. |
-| `comparison.newly_bypassing(table, within, excused)` | The parts of changes that bypass the table in the new version, and didn't in the old. The table and the endings need only be in one version. |
+| `comparison.newly_bypassing(table, within, excused)` | The parts of changes that bypass the table in the new version, and didn't in the old. The old version has to have the table. The endings need only be in one version. |
 
 | Kind | What's true of each of the change's inputs |
 |-|-|
@@ -153,8 +153,10 @@ A change's `inputs` answer all that a flow's do. The old version's declared orde
 examples, for both fields and choices. Choices that only the new version has come after the old ones,
 in the new version's order.
 
-Every old input bypassed a table that only the new version has, unless it was excused. To find all
-that miss a new table, trace the new version and ask for `bypassing`.
+Asking for the new bypasses of a table that only the new version has fails with `:new_table`, whatever
+else you ask. Every old input missed that table, so an empty answer would be a false all-clear. To find
+all that miss a new table, trace the new version and ask for `bypassing`. A table that neither version
+has fails with `:unknown_table`.
 
 ## What's proved
 These hold for any fields and tables, as you wrote them. meanings.stet says what a test, an
@@ -187,7 +189,8 @@ assignment and a journey mean, and what counts as valid. The proofs are only as 
   and rewrites.
 - `newly_bypassing` returns exactly the selected inputs that have to visit the table, bypass it in the
   new version and didn't in the old. Each comes once, with its change's kinds, `before` and `after`.
-  So an empty answer doesn't show that nothing misses the table, least of all a new table.
+  So an empty answer doesn't show that nothing misses the table. It always fails for a table that the
+  old version lacks.
 - If a comparison of every input and field finds no change, whatever finished in the old version
   finishes in the new one, with the same ending and fields.
 - Nothing panics: no index is out of range, no sum overflows, and the stack never runs out.

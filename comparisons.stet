@@ -19,16 +19,15 @@ pub type Comparison {
   pub readonly old_tables: ProofOnly<List<Table>>,
   pub readonly new_tables: ProofOnly<List<Table>>,
 
+  old_table_names: Names,
+  new_table_names: Names,
+
   // These have the names of both versions.
   schema: Frozen<Schema>,
-  tables: Names,
   endings: Names,
 }
   claim every change in @changes { identical(change.inputs.schema, @schema) }
-  claim every name: Text {
-    @tables.list.has(name) == (has_table(@old_tables, name) or has_table(@new_tables, name))
-  }
-
+  claim @old_table_names.are_tables_of(@old_tables) and @new_table_names.are_tables_of(@new_tables)
   claim every name: Text {
     @endings.list.has(name) == (has_ending(@old_tables, name) or has_ending(@new_tables, name))
   }
@@ -142,8 +141,9 @@ pub fn Network.compare(
     changes,
     old_tables: proof_only(@declared_tables),
     new_tables: proof_only(newer.declared_tables),
+    old_table_names: @tables,
+    new_table_names: newer.tables,
     schema,
-    tables: Names.of(@tables.list + newer.tables.list),
     endings: Names.of(@endings.list + newer.endings.list),
   }
 }
@@ -156,7 +156,9 @@ pub fn Comparison.of_kind(self, kind: Difference) -> List<Change> {
 }
 
 // The parts of changes that bypass the table in the new version, and didn't in the old. The
-// arguments mean what they do to `Report.bypassing`, and may use the names of either version.
+// arguments mean what they do to `Report.bypassing`, and the tests and endings may use the names of
+// either version. The old version has to have the table. If it didn't, all of its inputs would have
+// missed the table already, and an empty answer would hide those that still do.
 pub fn Comparison.newly_bypassing(
   self,
   table: Str,
@@ -190,7 +192,11 @@ pub fn Comparison.newly_bypassing(
     }
   }
 
-  _ = table_position(@tables, table)
+  if not @old_table_names.positions.has(table) {
+    _ = table_position(@new_table_names, table)
+    fail Problem.new_table(table)
+  }
+
   for ending in excused { _ = ending_position(@endings, ending) }
   required = @schema.pattern(within)
   var found = List<Change>()

@@ -142,7 +142,7 @@ test "a required table need only be in the old version, and an excused ending in
   expect summaries(comparison.newly_bypassing("customs")) == summaries(comparison.changes)
   expect comparison.newly_bypassing("stamp") fails :unknown_table("stamp")
   expect comparison.newly_bypassing("customs", excused: ["lost"]) fails :unknown_ending("lost")
-  expect compared_with(with_stamp()).newly_bypassing("stamp") fails _
+  expect compared_with(with_stamp()).newly_bypassing("stamp") fails :new_table("stamp")
 
   losing = compared_with(with_first_row(Row { ..posting(100), then: :finish("lost") }))
   expect losing.newly_bypassing("customs", excused: ["lost"]).is_empty()
@@ -157,7 +157,20 @@ test "the edit that brings in a required table gets no all-clear" {
 
   comparison = compared_with(with_screening())
   expect comparison.newly_bypassing("customs", within: [world]).is_empty()
-  expect comparison.newly_bypassing("screening", within: [world]) fails _
+  expect comparison.newly_bypassing("screening", within: [world]) fails :new_table("screening")
+  expect comparison.newly_bypassing("Screening", within: [world]) fails :unknown_table("Screening")
+  expect "{Problem.new_table("screening")}"
+    == "the old version lacks the table screening, so trace the new version for its bypasses"
+}
+
+test "a new table is refused whatever else is asked, and even if nothing has changed" {
+  unused = Table { name: "screening", rows: [] }
+  newer = each(with_screening(), Post { ..post(), others: post().others + [unused] }.network())
+  within: List<Test> = each([], [at_least("grams", 200_000)], [one_of("zone", ["mars"])])
+  excused: List<Text> = each([], ["posted"], ["lost"])
+  expect compared_with(newer).newly_bypassing("screening", within, excused) fails :new_table(
+    "screening"
+  )
 }
 
 test "a required table that's taken out is newly bypassed by all that went through it" {

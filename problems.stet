@@ -19,6 +19,7 @@ pub type Problem =
   | in_row(Text, Size, Problem)  // This has a table's name and the position of its row.
   | unshared_field(Text)
   | changed_kind(Text)
+  | new_table(Text)
 
 Problem is Shown {
   fn text(self) -> Text {
@@ -42,6 +43,8 @@ Problem is Shown {
         :unshared_field(field) => "only one version has a field named {field}"
         :changed_kind(field) =>
           "the field {field} is a number in one version and a choice in the other"
+        :new_table(table) =>
+          "the old version lacks the table {table}, so trace the new version for its bypasses"
         :in_row(table, row, inner) => {
           places.add("in {Hop { table, row }}, ")
           problem = inner

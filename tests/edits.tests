@@ -219,7 +219,7 @@ fn expect_agreement(seed: Int) {
   })
 
   if older.tables.all(other => other.name != table) {
-    expect comparison.newly_bypassing(table, required, excused) fails _
+    expect comparison.newly_bypassing(table, required, excused) fails :new_table(_)
     table = pick(edit rng, older.tables).name
   }
 
