@@ -28,6 +28,11 @@ data Choice {
 // However those fields are chosen from their sets, the rest can't be filled in.
 type Stage = choosing(Choice) | dead_end(List<Spans>) | found
 
+// A search that can be paused. It has a choice for each value that's been chosen.
+type Search { chosen: List<Int>, choices: List<Choice>, stage: Stage }
+
+type Answer = found(List<Int>) | no_input | unfinished
+
 // Returns the least such input, comparing the first field first. If the caller knows that none is
 // less than some input, passing that as the hint saves going over the same dead ends again. A wrong
 // hint only changes which input is found.
@@ -39,39 +44,70 @@ pub fn least_input(bounds: Bounds, excluded: [Pattern], hint: [Int] = []) -> Lis
 
   claim terminates
 
-  var chosen = List<Int>(), choices = List<Choice>()
-  var stage = stage_after(proof_only(excluded), bounds, chosen, copy excluded, hint.get(0))
+  var search = Search(bounds, excluded, hint)
   loop {
-    invariant choices.size == chosen.size and chosen.size <= bounds.sides.size
-    invariant every field, value in chosen { bounds.sides[field].includes(value) }
-    invariant every field, choice in choices {
-      choice.is_sound(bounds, excluded, chosen[..field]) and choice.untried.includes(chosen[field])
+    invariant search.is_sound(bounds, excluded)
+
+    decreases search.steps_left(bounds)
+
+    var steps = 8 * (excluded.size + bounds.sides.size + 1)
+    match search.run(bounds, proof_only(excluded), hint, edit steps) {
+      :found(input) => return input
+      :no_input => return none
+      :unfinished => {}
     }
+  }
+}
 
-    invariant stage.is_sound(bounds, excluded, chosen)
+fn Search.new(bounds: Bounds, excluded: [Pattern], hint: [Int]) -> Search {
+  claim result.is_sound(bounds, excluded)
 
-    decreases choices.sum(choice => choice.steps_left(bounds)) + stage.steps_left(bounds)
+  stage = stage_after(proof_only(excluded), bounds, [], copy excluded, hint.get(0))
+  Search { chosen: [], choices: [], stage }
+}
 
-    stage = match take stage {
-      :found => return chosen
+// Goes on until it has an answer, or has used up the steps. Only an unfinished search can be run
+// again.
+fn Search.run(
+  edit self,
+  bounds: Bounds,
+  excluded: ProofOnly<List<Pattern>>,
+  hint: [Int],
+  edit steps: Int,
+) -> Answer {
+  proved require @is_sound(bounds, excluded)
+  claim result.is_true(bounds, excluded)
+  claim if result is :unfinished {
+    @is_sound(bounds, excluded) and @steps_left(bounds) + old steps <= (old self).steps_left(bounds)
+  }
+
+  while steps > 0 {
+    invariant @is_sound(bounds, excluded)
+    invariant @steps_left(bounds) + old steps - steps <= (old self).steps_left(bounds)
+
+    steps -= 1
+    @stage = match replace(edit @stage, :found) {
+      :found => return :found(replace(edit @chosen, []))
       :choosing(choice) => if choice.next_value() is some(value) {
         proof trying_takes_a_step(choice, bounds, value)
         threats = choice.threats.filter(threat => admits(threat, choice.field, value))
         hinted = if choice.hinted == value { hint.get(choice.field + 1) } else { none }
-        chosen.push(value)
-        choices.push(choice)
-        stage_after(proof_only(excluded), bounds, chosen, threats, hinted)
+        @chosen.push(value)
+        @choices.push(choice)
+        stage_after(excluded, bounds, @chosen, threats, hinted)
       } else {
         :dead_end(choice.exhausted())
       }
       :dead_end(sides) => {
         // With no choice left to change, there's no such input.
-        choice = try choices.pop()
-        _ = chosen.pop()
+        choice = @choices.pop() else return :no_input
+        _ = @chosen.pop()
         choice.after_dead_end(bounds, sides)
       }
     }
   }
+
+  :unfinished
 }
 
 // Where the search stands once these values have been chosen.
@@ -160,6 +196,27 @@ fn sides_of(pattern: Pattern, field_count: Size) -> List<Spans> {
   bounds.sides
 }
 
+spec fn Answer.is_true(self, bounds: Bounds, excluded: [Pattern]) -> Bool {
+  match self {
+    :found(input) => bounds.includes(input) and not any_matches(excluded, input)
+    :no_input => every input: List<Int> {
+      if bounds.includes(input) { any_matches(excluded, input) }
+    }
+    :unfinished => true
+  }
+}
+
+spec fn Search.is_sound(self, bounds: Bounds, excluded: [Pattern]) -> Bool {
+  @choices.size == @chosen.size
+    and @chosen.size <= bounds.sides.size
+    and (every field, value in @chosen { bounds.sides[field].includes(value) })
+    and (every field, choice in @choices {
+      choice.is_sound(bounds, excluded, @chosen[..field])
+        and choice.untried.includes(@chosen[field])
+    })
+    and @stage.is_sound(bounds, excluded, @chosen)
+}
+
 spec fn starts_within(input: [Int], sides: [Spans]) -> Bool {
   sides.size <= input.size and every field, side in sides { side.includes(input[field]) }
 }
@@ -233,6 +290,12 @@ spec fn Stage.steps_left(self, bounds: Bounds) -> Int {
 
   :choosing(choice) = self else return 0
   choice.untried.member_count() * choice.steps_for_a_value(bounds) + 1
+}
+
+spec fn Search.steps_left(self, bounds: Bounds) -> Int {
+  claim result >= 0
+
+  @choices.sum(choice => choice.steps_left(bounds)) + @stage.steps_left(bounds)
 }
 
 proof fn trying_takes_a_step(choice: Choice, bounds: Bounds, value: Int) {
