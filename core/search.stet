@@ -5,7 +5,13 @@
 // other choices would fail for the same reason, and skips them all. So it never counts through a
 // range, and doesn't try the combinations of fields that have nothing to do with a dead end. Its
 // choices are kept in a list, since there may be more fields than the stack has room for.
-import ./patterns { Bounds, Pattern, all_admit, any_matches }
+//
+// Taking the fields in their declared order finds the least input first. But if many fields only
+// matter through a later one, as measures do through an item's kind, it tries every mix of them. So
+// a long search takes turns with another, which starts with the fields that are most often to
+// blame.
+import ./orders { Order }
+import ./patterns { Bounds, Pattern, all_admit, all_fit, any_matches }
 import ./spans { Spans }
 
 // The choice of one field's value, once the fields before it have theirs.
@@ -28,8 +34,9 @@ data Choice {
 // However those fields are chosen from their sets, the rest can't be filled in.
 type Stage = choosing(Choice) | dead_end(List<Spans>) | found
 
-// A search that can be paused. It has a choice for each value that's been chosen.
-type Search { chosen: List<Int>, choices: List<Choice>, stage: Stage }
+// A search that can be paused. It has a choice for each value that's been chosen. `blame` counts,
+// for each field, the dead ends at patterns that test it.
+type Search { chosen: List<Int>, choices: List<Choice>, stage: Stage, blame: List<Int> }
 
 type Answer = found(List<Int>) | no_input | unfinished
 
@@ -37,6 +44,7 @@ type Answer = found(List<Int>) | no_input | unfinished
 // less than some input, passing that as the hint saves going over the same dead ends again. A wrong
 // hint only changes which input is found.
 pub fn least_input(bounds: Bounds, excluded: [Pattern], hint: [Int] = []) -> List<Int>? {
+  proved require all_fit(excluded, bounds.sides.size)
   claim if result is some(input) { bounds.includes(input) and not any_matches(excluded, input) }
   claim every input: List<Int> {
     if result is none and bounds.includes(input) { any_matches(excluded, input) }
@@ -44,26 +52,105 @@ pub fn least_input(bounds: Bounds, excluded: [Pattern], hint: [Int] = []) -> Lis
 
   claim terminates
 
-  var search = Search(bounds, excluded, hint)
+  // The first turn is enough for most searches, and each is twice as long as the last.
+  var search = Search(bounds, excluded, hint), turn = 8 * (excluded.size + bounds.sides.size + 1)
   loop {
-    invariant search.is_sound(bounds, excluded)
+    invariant search.is_sound(bounds, excluded) and turn > 0
 
     decreases search.steps_left(bounds)
 
-    var steps = 8 * (excluded.size + bounds.sides.size + 1)
-    match search.run(bounds, proof_only(excluded), hint, edit steps) {
+    var steps = turn, answer = search.run(bounds, proof_only(excluded), hint, edit steps)
+    if answer is :unfinished {
+      answer = least_by_blame(bounds, excluded, turn, edit search.blame)
+    }
+
+    match take answer {
       :found(input) => return input
       :no_input => return none
-      :unfinished => {}
+      :unfinished => turn = turn.saturating_mul(2)
     }
   }
+}
+
+// Finds any input, and then lowers each of its fields in their declared order. Another order is
+// often no better, so it only gets a part of the turn until it has found something.
+fn least_by_blame(bounds: Bounds, excluded: [Pattern], turn: Int, edit blame: List<Int>) -> Answer {
+  proved require all_fit(excluded, bounds.sides.size) and blame.size == bounds.sides.size
+  claim result.is_true(bounds, excluded) and blame.size == old blame.size
+
+  var steps = turn / 4
+  first = any_by_blame(bounds, excluded, edit steps, edit blame)
+  :found(known) = first else return first
+  var least = known, left = copy bounds
+  steps = turn
+  for field, side in bounds.sides {
+    invariant left.sides.size == bounds.sides.size and blame.size == bounds.sides.size
+    invariant bounds.includes(least) and not any_matches(excluded, least)
+    invariant every at, kept in left.sides {
+      every n: Int {
+        if kept.includes(n) { bounds.sides[at].includes(n) }
+      }
+    }
+
+    while side.least() != least[field] {
+      invariant left.sides.size == bounds.sides.size and blame.size == bounds.sides.size
+      invariant bounds.includes(least) and not any_matches(excluded, least)
+      invariant every at, kept in left.sides {
+        every n: Int {
+          if kept.includes(n) { bounds.sides[at].includes(n) }
+        }
+      }
+
+      decreases least[field] - Int.min_value()
+
+      left.sides[field] = side.without(spans.between(least[field], Int.max_value()))
+      match any_by_blame(left, excluded, edit steps, edit blame) {
+        :found(lower) => least = lower
+        :no_input => break
+        :unfinished => return :unfinished
+      }
+    }
+
+    left.sides[field] = spans.between(least[field], least[field])
+  }
+
+  :found(least)
+}
+
+// Searches with the most blamed fields first, so the input that it finds needn't be the least.
+fn any_by_blame(
+  bounds: Bounds,
+  excluded: [Pattern],
+  edit steps: Int,
+  edit blame: List<Int>,
+) -> Answer {
+  proved require all_fit(excluded, bounds.sides.size) and blame.size == bounds.sides.size
+  claim result.is_true(bounds, excluded) and blame.size == old blame.size
+
+  order = Order.highest_first(blame)
+  arranged = order.arrange_bounds(bounds)
+  patterns = excluded.map(pattern => order.arrange_pattern(pattern))
+  var search = Search(arranged, patterns, [])
+  answer = search.run(arranged, proof_only(patterns), [], edit steps)
+  for field, place in order.places {
+    blame[field] = blame[field].saturating_add(search.blame[place])
+  }
+
+  prove every input: List<Int> {
+    if answer is :no_input and bounds.includes(input) { any_matches(excluded, input) }
+  } by {
+    orders.order_is_undone(order, input)
+  }
+
+  if answer is :found(input) { :found(order.restore(input)) } else { answer }
 }
 
 fn Search.new(bounds: Bounds, excluded: [Pattern], hint: [Int]) -> Search {
   claim result.is_sound(bounds, excluded)
 
-  stage = stage_after(proof_only(excluded), bounds, [], copy excluded, hint.get(0))
-  Search { chosen: [], choices: [], stage }
+  var blame = List.filled(bounds.sides.size, 0)
+  stage = stage_after(proof_only(excluded), bounds, [], copy excluded, hint.get(0), edit blame)
+  Search { chosen: [], choices: [], stage, blame }
 }
 
 // Goes on until it has an answer, or has used up the steps. Only an unfinished search can be run
@@ -76,7 +163,7 @@ fn Search.run(
   edit steps: Int,
 ) -> Answer {
   proved require @is_sound(bounds, excluded)
-  claim result.is_true(bounds, excluded)
+  claim result.is_true(bounds, excluded) and @blame.size == bounds.sides.size
   claim if result is :unfinished {
     @is_sound(bounds, excluded) and @steps_left(bounds) + old steps <= (old self).steps_left(bounds)
   }
@@ -94,7 +181,7 @@ fn Search.run(
         hinted = if choice.hinted == value { hint.get(choice.field + 1) } else { none }
         @chosen.push(value)
         @choices.push(choice)
-        stage_after(excluded, bounds, @chosen, threats, hinted)
+        stage_after(excluded, bounds, @chosen, threats, hinted, edit @blame)
       } else {
         :dead_end(choice.exhausted())
       }
@@ -117,13 +204,19 @@ fn stage_after(
   chosen: [Int],
   take threats: List<Pattern>,
   hinted: Int?,
+  edit blame: List<Int>,
 ) -> Stage {
+  proved require blame.size == bounds.sides.size
   proved require chosen.size <= bounds.sides.size and are_threats(threats, excluded, chosen)
-  claim result.is_sound(bounds, excluded, chosen)
+  claim result.is_sound(bounds, excluded, chosen) and blame.size == old blame.size
   claim result.steps_left(bounds) <= steps_to_fill(bounds.sides.size - chosen.size)
 
   field = chosen.size
   if threats.first_where(threat => threat.matches(chosen)) is some(threat) {
+    for condition in threat.conditions.value {
+      blame[condition.field] = blame[condition.field].saturating_add(1)
+    }
+
     return :dead_end(sides_of(threat, field))
   }
 
@@ -164,11 +257,11 @@ fn Choice.after_dead_end(take self, bounds: Bounds, take sides: List<Spans>) -> 
   // If this field's value made no difference, an earlier field is to blame.
   if bounds.sides[@field].is_within(ruled_out) { return :dead_end(sides) }
   reason = List.filled_by(@field, earlier => {
-    if @reason.get(earlier) is some(side) {
-      side.intersection(sides[earlier])
-    } else {
-      sides[earlier]
-    }
+    side = @reason.get(earlier) else return sides[earlier]
+
+    // Most fields have nothing to do with a dead end, and sharing their sets saves building them
+    // again.
+    if side.is_within(sides[earlier]) { side } else { side.intersection(sides[earlier]) }
   })
 
   :choosing(Choice { ..self, untried: @untried.without(ruled_out), reason })
@@ -208,6 +301,7 @@ spec fn Answer.is_true(self, bounds: Bounds, excluded: [Pattern]) -> Bool {
 
 spec fn Search.is_sound(self, bounds: Bounds, excluded: [Pattern]) -> Bool {
   @choices.size == @chosen.size
+    and @blame.size == bounds.sides.size
     and @chosen.size <= bounds.sides.size
     and (every field, value in @chosen { bounds.sides[field].includes(value) })
     and (every field, choice in @choices {

@@ -12,6 +12,22 @@ test "it finds what trying every input finds" (within: SmallPattern, excluded: L
   expect least_input(bounds, excluded.map(other => pattern_of(other))) == expected
 }
 
+test "whichever fields are blamed, the input is the least in their declared order" (
+  within: SmallPattern,
+  excluded: List<SmallPattern>,
+  scores: [SmallValue; 3],
+) {
+  var bounds = small_bounds(), blame = scores.map(score => Int(score))
+  bounds.narrow(pattern_of(within))
+  expected = small_inputs().first_where(input => {
+    plainly_matches(within, input) and not excluded.any(other => plainly_matches(other, input))
+  })
+
+  patterns = excluded.map(other => pattern_of(other))
+  expect least_by_blame(bounds, patterns, 10_000, edit blame)
+    == if expected is some(input) { :found(input) } else { :no_input }
+}
+
 test "no hint hides an input" (excluded: List<SmallPattern>, hint: List<SmallValue>) {
   allowed = small_inputs().filter(input => not excluded.any(other => plainly_matches(other, input)))
   found =

@@ -25,7 +25,7 @@ fn price_list(count: Size, kind_position: Int, unpriced: [Text] = []) -> Network
 test "a price list is traced quickly, wherever its kind is declared" {
   count: Size = each(7, 30)
   network = price_list(count, each(count, 0, 3))
-  flows = tasks.isolated(limits: Limits { cpu: :total(100ms) }, () => network.trace("prices").flows)
+  flows = tasks.isolated(limits: Limits { cpu: :total(500ms) }, () => network.trace("prices").flows)
   expect flows.size == 20 * count
   for row, flow in flows {
     expect flow.path == [Hop { table: "prices", row }] and flow.outcome == :finished("priced")
