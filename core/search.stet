@@ -212,7 +212,7 @@ fn stage_after(
   claim result.steps_left(bounds) <= steps_to_fill(bounds.sides.size - chosen.size)
 
   field = chosen.size
-  if threats.first_where(threat => threat.matches(chosen)) is some(threat) {
+  if widest_match(threats, chosen) is some(threat) {
     for condition in threat.conditions.value {
       blame[condition.field] = blame[condition.field].saturating_add(1)
     }
@@ -222,6 +222,20 @@ fn stage_after(
 
   if field == bounds.sides.size { return :found }
   :choosing(Choice { field, threats, hinted, untried: bounds.sides[field], reason: [] })
+}
+
+// Of the threats that these values match, the one that goes highest in the last of their fields, or
+// the later of two. Among nested rows that's the outermost, whose dead end covers all the others'.
+fn widest_match(threats: [Pattern], chosen: [Int]) -> Pattern? {
+  claim if result is some(threat) { threats.has(threat) and threat.includes(chosen) }
+  claim (result is none) == not any_matches(threats, chosen)
+
+  // Most threats test a later field, which is the quicker thing to check.
+  matched = threats.filter(threat => threat.fits(chosen.size) and threat.matches(chosen))
+  matched.reversed().max_by(threat => {
+    last = threat.conditions.first_where(condition => condition.field == chosen.size - 1)
+    last?.values.spans.last()?.high else Int.max_value()
+  })
 }
 
 fn Choice.next_value(self) -> Int? {

@@ -46,6 +46,14 @@ test "it finds one input among 2^128 without counting" {
   expect least_input(bounds, excluded) == [greatest, greatest]
 }
 
+test "nested patterns are passed in one dead end, in whatever order they come" {
+  bounds = Bounds { sides: List.filled(2, spans.between(0, 1000)) }
+  nested = List.filled_by(1000, i => Pattern([between(0, 0, i), between(1, 0, i)]))
+  excluded = each(nested, nested.reversed())
+  var search = Search(bounds, excluded, []), steps = 5
+  expect search.run(bounds, proof_only(excluded), [], edit steps) == :found([0, 1000])
+}
+
 test "it doesn't try the 3^40 ways to fill in fields that aren't to blame" {
   bounds = Bounds { sides: List.filled(82, spans.between(0, 1)) }
   var excluded = List.filled_by(40, i => Pattern([between(2 * i, 0, 0), between(2 * i + 1, 0, 0)]))
