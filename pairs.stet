@@ -86,12 +86,12 @@ fn Pair.changes_to(self, take inputs: regions.Region) -> List<Change> {
   proved require @older.allows(inputs)
   claim @are_changes_of(old inputs, result)
 
-  var changes = List<Change>()
-  found = @older.trace(inputs)
+  var changes = List<Change>(), hiders = Hiders()
+  found = @older.trace(inputs, edit hiders)
   for at, flow in found {
     invariant @are_changes_among(found[..at], changes)
 
-    changes.append(@changes_of(flow))
+    changes.append(@changes_of(flow, edit hiders))
   }
 
   changes
@@ -101,8 +101,8 @@ fn Pair.additions(self, take inputs: regions.Region) -> List<Change> {
   proved require @newer.allows(inputs) and @older.refuses(inputs)
   claim @are_changes_of(old inputs, result)
 
-  var changes = List<Change>()
-  found = @newer.trace(inputs)
+  var changes = List<Change>(), hiders = Hiders()
+  found = @newer.trace(inputs, edit hiders)
   for at, flow in found {
     invariant @are_changes_among(found[..at], changes)
 
@@ -126,7 +126,7 @@ fn Pair.addition(self, flow: flows.Flow) -> Change {
 
 // Traces one of the old version's flows through the new version, so that it only meets the new
 // paths that its own inputs take.
-fn Pair.changes_of(self, flow: flows.Flow) -> List<Change> {
+fn Pair.changes_of(self, flow: flows.Flow, edit hiders: Hiders) -> List<Change> {
   proved require @older.is_flow(flow)
   claim @are_changes_of(flow.inputs, result)
 
@@ -134,7 +134,7 @@ fn Pair.changes_of(self, flow: flows.Flow) -> List<Change> {
   before = @older.course(flow)
   var changes = List<Change>()
   if flow.inputs.within(@newer.allowed) is some(kept) {
-    found = @newer.trace(kept)
+    found = @newer.trace(kept, edit hiders)
     for at, later in found {
       invariant @are_changes_among(found[..at], changes)
 

@@ -105,7 +105,8 @@ pub fn Network.trace(self, start: Str, within: [Test] = [], exceptions: [List<Te
   nameable = Frozen.of(@schema.everything())
   var named = List<Flow>()
   if @schema.region(within, exceptions) is some(region) {
-    found = flows.trace(@book, first, region)
+    var hiders = Hiders()
+    found = flows.trace(@book, first, region, edit hiders)
     for at, flow in found {
       invariant every input: SpecInput {
         named.count(done => done.inputs.includes(input))

@@ -27,6 +27,7 @@ part versions
 
 import ./core/examples { Usual }
 import ./core/flows
+import ./core/hiders { Hiders }
 import ./core/patterns { Bounds, Condition, Pattern }
 import ./core/regions
 import ./core/rewrites { Rewrites }

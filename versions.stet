@@ -65,7 +65,7 @@ fn Version.new(network: Network, merged: Frozen<Schema>, start: Str) -> Version 
   }
 }
 
-fn Version.trace(self, take inputs: regions.Region) -> List<flows.Flow> {
+fn Version.trace(self, take inputs: regions.Region, edit hiders: Hiders) -> List<flows.Flow> {
   proved require @allows(inputs)
   claim every codes: List<Int> {
     result.count(flow => flow.inputs.includes(codes)) == Int((old inputs).includes(codes))
@@ -73,7 +73,7 @@ fn Version.trace(self, take inputs: regions.Region) -> List<flows.Flow> {
 
   claim every flow in result { @is_flow(flow) and is_within(flow.inputs, old inputs) }
 
-  flows.trace(@network.book, @start, inputs)
+  flows.trace(@network.book, @start, inputs, edit hiders)
 }
 
 fn Version.course(self, flow: flows.Flow) -> Course {

@@ -2,6 +2,7 @@
 //
 // Regions always describe the original inputs. What the tables have written is kept beside them,
 // and each test is read back through it.
+import ./hiders { Hiders }
 import ./patterns { Pattern }
 import ./regions { Part, Region }
 import ./rewrites { Rewrites }
@@ -74,8 +75,9 @@ spec fn weight(splits_left: Int) -> Int {
   if splits_left <= 0 { 1 } else { (1 << 57) * weight(splits_left - 1) }
 }
 
-// Returns a flow for each route that's taken, in the order of their rows.
-pub fn trace(book: Rulebook, start: Size, take inputs: Region) -> List<Flow> {
+// Returns a flow for each route that's taken, in the order of their rows. Traces through the same
+// tables are quicker if they share their hiders.
+pub fn trace(book: Rulebook, start: Size, take inputs: Region, edit hiders: Hiders) -> List<Flow> {
   require start < book.tables.size, inputs.bounds.sides.size == book.field_count
 
   // Each starting input is in exactly one flow, and no other input is in any.
@@ -110,10 +112,11 @@ pub fn trace(book: Rulebook, start: Size, take inputs: Region) -> List<Flow> {
     decreases pending.sum(next => weight(next.splits_left(book)))
 
     match branch.stage {
-      :arriving(table) =>
-        pending.append(split_by_loop(book, proof_only(start), branch, table).reversed())
+      :arriving(table) => pending.append(
+        split_by_loop(book, proof_only(start), branch, table, edit hiders).reversed()
+      )
       :entered(table) =>
-        pending.append(split_by_row(book, proof_only(start), branch, table).reversed())
+        pending.append(split_by_row(book, proof_only(start), branch, table, edit hiders).reversed())
       :ended(outcome) => {
         route = Route { path: branch.path, outcome }
         flows.push(Flow { inputs: branch.inputs, route, rewrites: branch.rewrites })
@@ -130,6 +133,7 @@ fn split_by_loop(
   start: ProofOnly<Size>,
   branch: Branch,
   table: Size,
+  edit hiders: Hiders,
 ) -> List<Branch> {
   proved require start < book.tables.size, branch.stage == :arriving(table)
   proved require is_sound(book, start, branch)
@@ -144,7 +148,7 @@ fn split_by_loop(
 
   proof branch_fits(book, start, branch)
   repeats = List.filled_by(branch.path.size, at => repeating(book, branch, table, at))
-  branch.inputs.split(repeats).map(part => {
+  branch.inputs.split(repeats, edit hiders).map(part => {
     stage: Stage = if part.position is some(at) { :ended(:looped(at)) } else { :entered(table) }
     Branch { ..branch, inputs: part.inputs, stage }
   })
@@ -163,6 +167,7 @@ fn split_by_row(
   start: ProofOnly<Size>,
   branch: Branch,
   table: Size,
+  edit hiders: Hiders,
 ) -> List<Branch> {
   proved require start < book.tables.size, branch.stage == :entered(table)
   proved require is_sound(book, start, branch)
@@ -176,7 +181,7 @@ fn split_by_row(
   }
 
   tests = book.tables[table].map(rule => branch.rewrites.originals_matching(rule.when))
-  parts = branch.inputs.split(tests)
+  parts = branch.inputs.split(tests, edit hiders)
   prove every part in parts {
     every input: List<Int> {
       if part.inputs.includes(input) {

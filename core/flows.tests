@@ -18,13 +18,18 @@ fn rule_of(small: SmallRule) -> Rule {
   }
 }
 
+fn flows_of(book: Rulebook, inputs: Region) -> List<Flow> {
+  var hiders = Hiders()
+  trace(book, 0, inputs, edit hiders)
+}
+
 test "every input is in one flow, which has the route that it takes singly" (
   tables: [SmallRules; 3],
   except: SmallPattern,
 ) {
   book = Rulebook { field_count: 3, tables: tables.map(rules => rules.map(rule_of)) }
   start = Region.of(small_bounds(), [pattern_of(except)]) else try Region.of(small_bounds(), [])
-  flows = trace(book, 0, start)
+  flows = flows_of(book, start)
   for input in small_inputs() {
     found = flows.filter(flow => flow.inputs.has(input))
     expect found.size == Int(start.has(input))
@@ -36,7 +41,7 @@ test "every input is in one flow, which has the route that it takes singly" (
 
 test "inputs that already had the value that's written loop a lap sooner" {
   book = Rulebook { field_count: 1, tables: [[rule([], [5], :forward(0))]] }
-  flows = trace(book, 0, try Region.of(Bounds { sides: [spans.between(0, 9)] }, []))
+  flows = flows_of(book, try Region.of(Bounds { sides: [spans.between(0, 9)] }, []))
   expect flows.map(flow => flow.route) == [
     Route { path: [hop(0, 0)], outcome: :looped(0) },
     Route { path: [hop(0, 0), hop(0, 0)], outcome: :looped(1) },
@@ -54,6 +59,6 @@ test "flows come in the order of their rows" {
     ],
   }
 
-  flows = trace(book, 0, try Region.of(Bounds { sides: [spans.between(0, 3)] }, []))
+  flows = flows_of(book, try Region.of(Bounds { sides: [spans.between(0, 3)] }, []))
   expect flows.map(flow => flow.inputs.example[0]) == [3, 2, 1, 0]
 }

@@ -3,6 +3,7 @@
 // That's the shape of what reaches a row of a first-match table, so a region has at most one
 // exception for each row that it has passed. Cutting it into plain boxes could double its size at
 // every row.
+import ./hiders { Hiders, Index }
 import ./patterns { Bounds, Condition, Pattern, all_fit, any_holds, any_matches, is_match }
 import ./search
 
@@ -73,7 +74,7 @@ pub fn Region.within(self, pattern: Pattern) -> Region? {
 }
 
 // Divides the region by the first pattern that each input matches. A none matches nothing.
-pub fn Region.split(take self, patterns: [Pattern?]) -> List<Part> {
+pub fn Region.split(take self, patterns: [Pattern?], edit hiders: Hiders) -> List<Part> {
   proved require every candidate in patterns {
     if candidate is some(pattern) { pattern.fits(@bounds.sides.size) }
   }
@@ -90,7 +91,7 @@ pub fn Region.split(take self, patterns: [Pattern?]) -> List<Part> {
     }
   }
 
-  var parts = List<Part>(), rest = self
+  var parts = List<Part>(), rest = self, index = Index()
   for position, candidate in patterns {
     invariant rest.bounds.sides.size == old @bounds.sides.size
     invariant every input: List<Int> {
@@ -105,13 +106,36 @@ pub fn Region.split(take self, patterns: [Pattern?]) -> List<Part> {
     }
 
     pattern = candidate else continue
-    inputs = rest.within(pattern) else continue
+    inputs = rest.within_unless_hidden(pattern, edit hiders, edit index) else continue
     parts.push(Part { inputs, position })
     rest = rest.without(pattern) else return parts
+    index = Index()  // The exceptions may have moved.
   }
 
   parts.push(Part { inputs: rest, position: none })
   parts
+}
+
+// Gives what `within` does, but is quick if the pattern is hidden in a way that it has been before.
+fn Region.within_unless_hidden(
+  self,
+  pattern: Pattern,
+  edit hiders: Hiders,
+  edit index: Index,
+) -> Region? {
+  proved require pattern.fits(@bounds.sides.size)
+  claim every input: List<Int> {
+    (result is some(part) and part.includes(input))
+      == (@includes(input) and pattern.includes(input))
+  }
+
+  if @bounds.misses(pattern) or hiders.hide(pattern, @bounds, @exceptions, edit index) {
+    return none
+  }
+
+  part = @within(pattern)
+  if part is none { hiders.note(pattern, @bounds, @exceptions) }
+  part
 }
 
 // The part of the region that doesn't match the pattern.

@@ -3,21 +3,13 @@
 import tabletrace {
   Action, Field, Network, Problem, Row, Table, Test, Value, among, at_most, between,
 }
-import tasks { Limits }
 
 fn measure(shape: Str, is_right: fn() -> Bool fails Problem) -> Bool {
   start = Clock.monotonic()
-  passed = tasks.isolated(
-    limits: Limits { cpu: :total(10s) },
-    () => is_right(),
-  ) catch tasks.StopReport(_) {
-    false
-  }
-
-  Console.print(
-    "{shape}: {if passed { "right" } else { "FAILED" }} in {(Clock.monotonic() - start).ms()} ms"
-  )
-  passed
+  was_right = is_right()
+  time = Clock.monotonic() - start
+  Console.print("{shape}: {if was_right { "right" } else { "WRONG" }} in {time.ms()} ms")
+  was_right and time < 10s
 }
 
 fn one_table(fields: [Field], take rows: List<Row>) -> Network {
