@@ -1,3 +1,4 @@
+import random
 import ./samples {
   SmallPattern, SmallValue, between, pattern_of, plainly_matches, small_bounds, small_inputs,
 }
@@ -25,6 +26,21 @@ test "whichever fields are blamed, the input is the least in their declared orde
 
   patterns = excluded.map(other => pattern_of(other))
   expect least_by_blame(bounds, patterns, 10_000, edit blame)
+    == if expected is some(input) { :found(input) } else { :no_input }
+}
+
+test "it's the least among so many patterns that several fields have to be lowered" {
+  var rng = random.new(each(0..300))
+  excluded = List.filled_by(rng.between(10, 40), _ => {
+    Pattern(rng.sample([0, 1, 2], 2).map(field => {
+      low = rng.below(4)
+      between(Size(field), low, low + rng.below(2))
+    }))
+  })
+
+  var blame = List.filled_by(3, _ => rng.below(100))
+  expected = small_inputs().first_where(input => not excluded.any(other => other.matches(input)))
+  expect least_by_blame(small_bounds(), excluded, 10_000, edit blame)
     == if expected is some(input) { :found(input) } else { :no_input }
 }
 
