@@ -5,7 +5,7 @@
 // would take time for the cube of the rows. What's remembered only says which ones to try first, so
 // it can't make an answer wrong.
 import ./patterns { Bounds, Pattern, all_fit, any_matches }
-import ./search
+import ./regions { Region }
 
 // Equal patterns have the same digest, and others seldom do.
 type Digest = u64
@@ -49,7 +49,7 @@ pub fn Hiders.hide(
     suspects.push(suspect)
   }
 
-  suspects.size > 1 and search.least_input(narrowed(bounds, pattern), suspects) is none
+  suspects.size > 1 and Region.of(narrowed(bounds, pattern), suspects) is none
 }
 
 // Notes that the exceptions hide the pattern. If one does that alone, it's added to those that are

@@ -101,3 +101,14 @@ test "usual values are quickly found for each of many nested rows" {
     expect examples[at] == expected
   }
 }
+
+test "a row that a hundred blocks hide between them costs each flow one pass over those" {
+  wide =
+    List.filled_by(20, i => dropping([between("a", 100 * i, 100 * i + 999), between("b", 20, 29)]))
+  both = network(firewall(:listed, 100), wide)
+  count = tasks.isolated(
+    limits: Limits { cpu: :total(500ms) },
+    () => both.trace("first").reaching("sent").size,
+  )
+  expect count == 100
+}
