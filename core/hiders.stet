@@ -36,6 +36,7 @@ pub fn Hiders.hide(
   }
 
   digests = @exceptions.get(digest_of(pattern)) else return false
+  if digests.is_empty() { return false }
   if index.positions.is_empty() {
     for at, exception in exceptions { index.positions[digest_of(exception)] = at }
   }
@@ -57,7 +58,13 @@ pub fn Hiders.hide(
 pub fn Hiders.note(edit self, pattern: Pattern, bounds: Bounds, exceptions: [Pattern]) {
   proved require pattern.fits(bounds.sides.size) and all_fit(exceptions, bounds.sides.size)
 
-  edit digests = @exceptions.get_or_insert(digest_of(pattern), [])
+  // Many rows are only met once, so the work waits until one is hidden for the second time.
+  digest = digest_of(pattern)
+  edit digests = @exceptions.get(digest) else {
+    @exceptions[digest] = []
+    return
+  }
+
   if exceptions.first_where(exception => covers(exception, pattern, bounds)) is some(exception) {
     digests.push_unique(digest_of(exception))
   } else {

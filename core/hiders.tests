@@ -5,14 +5,19 @@ fn hides(hiders: Hiders, pattern: Pattern, exceptions: [Pattern]) -> Bool {
   hiders.hide(pattern, small_bounds(), exceptions, edit index)
 }
 
+fn noting_twice(pattern: Pattern, exceptions: [Pattern]) -> Hiders {
+  var hiders = Hiders()
+  for _ in 0..2 { hiders.note(pattern, small_bounds(), exceptions) }
+  hiders
+}
+
 fn square(low: Int, high: Int) -> Pattern {
   Pattern([between(0, low, high), between(1, low, high)])
 }
 
 test "a row is known to be hidden wherever an exception that hid it turns up again" {
-  var hiders = Hiders()
-  expect not hides(hiders, square(1, 1), [square(0, 1)])
-  hiders.note(square(1, 1), small_bounds(), [square(3, 3), square(0, 1)])
+  expect not hides(Hiders(), square(1, 1), [square(0, 1)])
+  var hiders = noting_twice(square(1, 1), [square(3, 3), square(0, 1)])
   hiders.note(square(1, 1), small_bounds(), [square(1, 2)])
   expect hides(hiders, square(1, 1), [each(square(0, 1), square(1, 2)), square(3, 3)])
   expect not hides(hiders, square(1, 1), [square(3, 3)])
@@ -21,8 +26,7 @@ test "a row is known to be hidden wherever an exception that hid it turns up aga
 test "exceptions that hid a row between them are all needed again" {
   halves = [0, 2].map(low => Pattern([between(0, low, low + 1), between(1, 0, 0)]))
   row = Pattern([between(1, 0, 0)])
-  var hiders = Hiders()
-  hiders.note(row, small_bounds(), halves + [square(3, 3)])
+  hiders = noting_twice(row, halves + [square(3, 3)])
   expect hides(hiders, row, halves.reversed())
   expect not hides(hiders, row, [halves[0], square(3, 3)])
 }
@@ -32,8 +36,7 @@ test "nothing that's remembered hides a row that an input reaches" (
   before: List<SmallPattern>,
   now: List<SmallPattern>,
 ) {
-  var hiders = Hiders()
-  hiders.note(pattern_of(row), small_bounds(), (now + before).map(other => pattern_of(other)))
+  hiders = noting_twice(pattern_of(row), (now + before).map(other => pattern_of(other)))
   is_reached = small_inputs().any(input => {
     plainly_matches(row, input) and not now.any(other => plainly_matches(other, input))
   })
