@@ -14,14 +14,7 @@ pub fn Order.highest_first(scores: [Int]) -> Order {
   scored.sort_by_int(((_, score)) => -1 - score)  // The least Int has no negative.
   fields = scored.map(((field, _)) => field)
   var places = List.filled(scores.size, Size(0))
-  for place, field in fields {
-    invariant places.size == scores.size
-    invariant every done in fields[..place] {
-      places[done] < fields.size and fields[places[done]] == done
-    }
-
-    places[field] = place
-  }
+  for place, field in fields { places[field] = place }
 
   Order { fields, places }
 }

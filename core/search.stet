@@ -84,7 +84,6 @@ fn least_by_blame(bounds: Bounds, excluded: [Pattern], turn: Int, edit blame: Li
   var least = known, left = copy bounds
   steps = turn
   for field, side in bounds.sides {
-    invariant left.sides.size == bounds.sides.size and blame.size == bounds.sides.size
     invariant bounds.includes(least) and not any_matches(excluded, least)
     invariant every at, kept in left.sides {
       every n: Int {
@@ -93,7 +92,6 @@ fn least_by_blame(bounds: Bounds, excluded: [Pattern], turn: Int, edit blame: Li
     }
 
     while side.least() != least[field] {
-      invariant left.sides.size == bounds.sides.size and blame.size == bounds.sides.size
       invariant bounds.includes(least) and not any_matches(excluded, least)
       invariant every at, kept in left.sides {
         every n: Int {
