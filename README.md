@@ -198,7 +198,7 @@ assignment and a journey mean, and what counts as valid. The proofs are only as 
 These rules are about the values that calls return. That a printed region, flow or change says the
 same is only tested. A call can also still run out of memory, and then it never returns.
 
-`stet add` still reports four loops and a call of `panic`. It doesn't count the proofs that the loops
+`stet add` still reports five loops and a call of `panic`. It doesn't count the proofs that the loops
 end and the call is never reached, which `stet prove deps` checks. You can put `claim terminates` and
 `claim never panics` on your own function that traces, compares, runs or asks for examples, as
 slow/importer.sh checks. But a program that traces can't yet say `must terminate` or `must not panic`
@@ -219,7 +219,9 @@ many exceptions. Only tests show that their remaining fields are as low as they 
 Which `Problem` a mistake gives, that a region's description is short, and all printed text are
 tested by examples. No limit on time or memory is proved. tests/scale.tests sets some for many fields,
 for long sets with many exceptions, for long lists of names, for comparing many flows, and for usual
-values on many fields or in a wide gap.
+values on many fields or in a wide gap. tests/prices.tests sets some for price lists whose fields are
+in any order, and checks that their examples are still the least. tests/hidden_rows.tests sets some for
+repeated blocks, nested rows and one-row edits of them.
 
 ## Time and memory
 The width of a range costs nothing. What usually counts is the number of paths, and the square of a
@@ -234,16 +236,29 @@ build:
 | 5 tables of 200 rows that rewrite 12 fields and forward to each other | 92,768 | 4 s |
 | A loop of 4,096 hops | 1 | 0.2 s |
 
+The order of the fields decides the examples, but you needn't choose it for speed. A price list with
+30 kinds, each priced in 20 bands of a measure of its own, traces in about 0.01 s even if its kind is
+declared last. With its rows in the worst order that we found, it takes 2 s.
+
 A comparison traces the old version, and then each of its flows through the new one, so a flow only
 meets the new paths that its own inputs take. But each flow is tried against the rows on its way, so
-that takes several times as long as a trace. A new first row in the second of those firewalls gives
-4,759 changes in 4 s. A network keeps a copy of its tables for this.
+that usually takes several times as long as a trace. A new first row in the second of those firewalls
+gives 4,759 changes in 4 s. A network keeps a copy of its tables for this.
+
+A row that one earlier row hides costs a flow very little, in whatever order a second table or version
+lists it. test/hidden_rows.stet times these:
+
+| Network | Call | Time |
+|-|-|-:|
+| 1,000 nested size classes on two fields | Comparing a one-row edit | 0.1 s |
+| 2,000 blocks and then 2,000 routes | Comparing a one-row edit | 1 s |
+| The same, with a second table that repeats the blocks | A trace | 0.7 s |
 
 Finding examples with a usual port for all 44,563 of the firewalls' flows takes 0.05 s. Each usual
 value can cost a search of the region, like the one that a trace makes for a row. A number that the
 region lacks can cost about 65 more, however far away the nearest is.
 
-The whole run peaks at 200 MB. Each flow keeps a set of values for every field, and up to one
+A run of test/large.stet peaks at 200 MB. Each flow keeps a set of values for every field, and up to one
 exception for each row that it has passed. A trace of one row on 100,000 fields takes 50 MB.
 
 The package sets no limit, and some small networks are too much for it. Thirty tables that each
@@ -251,7 +266,10 @@ split the inputs in two have a billion paths. Deciding whether any input gets pa
 NP-complete, and it's slowest for a row that earlier rows only hide between them:
 - On two fields, time can grow with the cube of the rows. 1,000 rows that are each hidden by 2,000
   others take about 10 s.
-- On many fields, it can grow exponentially. 300 random rows on 40 yes-or-no fields take 3 s. So do 66
-  rows on 20 fields, if they tie each field to the next, and each further field doubles that.
+- Every flow that meets such a row pays for the rows that hide it, so a comparison can then take far
+  longer than a trace. If 1,000 routes follow 1,000 rows that are each hidden by up to 200 others, a
+  trace takes 0.1 s and a comparison about 6 s.
+- On many fields, it can grow exponentially. 300 random rows on 40 yes-or-no fields take up to 3 s, and
+  on 50 about 25 s. 405 rows that allow no two of 10 fields the same one of 9 values take 3 s.
 
 If you don't trust the tables, run the trace or the comparison under a limit on its time and memory.
