@@ -269,7 +269,8 @@ NP-complete, and it's slowest for a row that earlier rows only hide between them
 - Every flow that meets such a row pays for the rows that hide it, so a comparison can then take far
   longer than a trace. If 1,000 routes follow 1,000 rows that are each hidden by up to 200 others, a
   trace takes 0.1 s and a comparison about 6 s.
-- On many fields, it can grow exponentially. 300 random rows on 40 yes-or-no fields take up to 3 s, and
-  on 50 about 25 s. 405 rows that allow no two of 10 fields the same one of 9 values take 3 s.
+- On many fields, it can grow exponentially. 300 random rows on 40 yes-or-no fields take about 3 s,
+  though that varies widely, and on 50 about 25 s. A table of 405 rows, which matches any input that has
+  the same one of 9 values in two of its 10 fields, takes 3 s.
 
 If you don't trust the tables, run the trace or the comparison under a limit on its time and memory.
