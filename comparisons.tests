@@ -1,7 +1,7 @@
 import ./parcels { parcel }
 import ./post {
-  Post, customs, post, posting, with_eu, with_fields, with_first_row, with_screening, with_stamp,
-  without_customs,
+  Post, customs, post, posting, with_eu, with_fields, with_first_row, with_held, with_screening,
+  with_stamp, without_customs,
 }
 
 fn compared_with(newer: Network) -> Comparison { post().network().compare(newer, "intake") }
@@ -32,6 +32,25 @@ test "a wider row changes the route of some inputs, and the outcome of others" {
   expect changes.map(paths) == ["[intake[1], customs[0]] to [intake[0]]", "[intake] to [intake[0]]"]
   expect changes.map(change => change.before?.outcome) == [:finished("posted"), :unmatched]
   expect changes.all(change => change.after?.outcome == :finished("posted"))
+}
+
+test "a starting exception leaves a gap in a change, its new bypass and that one's example" {
+  left_out: List<Test> = [between("grams", 120, 130), one_of("zone", ["world"])]
+  comparison =
+    post().network().compare(with_first_row(posting(150)), "intake", exceptions: [left_out])
+  expect summaries(comparison.changes) == [
+    "grams is in \{101..=119, 131..=150} and zone is world: route",
+    "grams is 101..=150 and zone is home: outcome",
+  ]
+
+  bypasses = comparison.newly_bypassing("customs")
+  expect summaries(bypasses) == summaries(comparison.changes[..1])
+  expect bypasses[0].inputs.example_near(Map.of_pairs([("grams", Value.number(125))]))
+    == parcel(119, "world")
+}
+
+test "an exception with no tests leaves nothing to compare" {
+  expect post().network().compare(with_held(), "intake", exceptions: [[]]).changes.is_empty()
 }
 
 test "an assignment only changes the inputs that had another value, unless it's ignored" {

@@ -1,5 +1,5 @@
 import ./parcels { depot, parcel_fields }
-import ./post { post, with_eu, with_stamp }
+import ./post { post, with_eu, with_held, with_stamp }
 
 fn only_region(within: [Test], exceptions: [List<Test>]) -> Region {
   network = Network(parcel_fields(), [Table { name: "empty", rows: [] }])
@@ -71,5 +71,20 @@ test "a removed or added change has only one journey" {
     "grams is 20001..=30000 and zone is home: removed; was intake, where no row matches",
     "grams is 1..=100 and zone is eu: added; now intake[0] -> posted",
     "grams is 101..=20000 and zone is eu: added; now intake, where no row matches",
+  ]
+}
+
+test "a change lists every rewrite, even of a field that's ignored" {
+  ignored: List<Text> = each([], ["zone"])
+  (differing, alike) = if ignored.is_empty() {
+    ("grams is 1..=100, except (grams is 100 and zone is home)", "grams is 100 and zone is home")
+  } else {
+    ("grams is 1..=99", "grams is 100")
+  }
+
+  changes = post().network().compare(with_held(), "intake", ignored: ignored).changes
+  expect changes.map(change => "{change}") == [
+    "{differing}: outcome and route and fields; was intake[0] -> posted, setting nothing; now intake[0] -> held[0] -> held, setting grams to 100 and zone to home",
+    "{alike}: outcome and route; was intake[0] -> posted; now intake[0] -> held[0] -> held",
   ]
 }

@@ -1,4 +1,5 @@
 import ./parcels { depot, parcel, parcel_fields }
+import ./post { post }
 
 fn one_row(take row: Row) -> Network {
   Network(parcel_fields(), [Table { name: "intake", rows: [Row { then: :finish("van") }, row] }])
@@ -26,6 +27,22 @@ test "a row may set its fields in any order" {
   row = Row { set: [("zone", :name("eu")), ("grams", :number(7))], then: :finish("van") }
   network = Network(parcel_fields(), [Table { name: "intake", rows: [row] }])
   expect network.run("intake", parcel(1, "home")).fields == parcel(7, "eu")
+}
+
+fn setting_grams(first: Int, second: Int) -> Network {
+  row = Row {
+    set: [("grams", :number(first)), ("grams", :number(second))],
+    then: :finish("posted"),
+  }
+
+  Network(post().fields, [Table { name: "intake", rows: [row] }])
+}
+
+test "a row may set a field twice, but only to the same value" {
+  expect setting_grams(5, 5).run("intake", parcel(9, "home")).fields == parcel(5, "home")
+  expect setting_grams(5, 6) fails :in_row("intake", 0, :set_twice("grams"))
+  expect "{Problem.in_row("intake", 0, :set_twice("grams"))}"
+    == "in intake[0], the field grams is set to two different values"
 }
 
 test "a bad row is refused, even if nothing could reach it" {

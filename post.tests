@@ -44,6 +44,14 @@ pub fn with_stamp() -> Network {
   edited.network()
 }
 
+pub fn with_held() -> Network {
+  var edited = post()
+  edited.intake[0].then = :forward("held")
+  holding = Row { set: [("grams", :number(100)), ("zone", :name("home"))], then: :finish("held") }
+  edited.others.push(Table { name: "held", rows: [holding] })
+  edited.network()
+}
+
 pub fn with_screening() -> Network {
   var edited = post()
   edited.intake[1].then = :forward("screening")

@@ -1,6 +1,9 @@
 import ./parcels { depot, parcel, parcel_fields }
+import ./post { post, with_first_row }
 
 fn examples(found: [Flow]) -> List<Input> { found.map(flow => flow.inputs.example()) }
+
+fn sized(size: Int) -> Input { Map.of_pairs([("size", Value.number(size))]) }
 
 test "a report says which inputs finish, loop and match nothing" {
   report = depot().trace("intake")
@@ -87,4 +90,42 @@ test "a field may have every Int, and its ends are traced like any other value" 
     ([among("n", [greatest])], :looped(0)),
     ([between("n", least + 1, greatest - 1)], :looped(1)),
   ]
+}
+
+test "a number in a field's gap is in no flow, and is refused as an input or a usual value" {
+  size = Field {
+    name: "size",
+    values: :numbers([Range { low: 1, high: 5 }, Range { low: 10, high: 15 }]),
+  }
+
+  rows: List<Row> = [Row { when: [between("size", 4, 11)], then: :finish("fits") }]
+  network = Network([size], [Table { name: "t", rows }])
+  found = network.trace("t").flows
+  expect found.map(flow => "{flow}") == [
+    "size is in \{4..=5, 10..=11}: t[0] -> fits",
+    "size is in \{1..=3, 12..=15}: t, where no row matches",
+  ]
+
+  expect found.map(flow => flow.inputs.example_near(sized(3))) == [sized(4), sized(3)]
+  expect network.run("t", sized(7)) fails :unknown_value("size", :number(7))
+  expect found[each(0..2)].inputs.example_near(sized(7)) fails :unknown_value("size", :number(7))
+  expect "{Problem.unknown_value("size", :number(7))}" == "the field size can't be 7"
+}
+
+test "a starting set or a requirement that no input meets gives an empty answer, and no refusal" {
+  network = post().network()
+  expect network.trace("intake", [one_of("zone", ["home"]), one_of("zone", ["world"])]).flows
+    .is_empty()
+  expect network.trace("intake").bypassing("customs", [at_least("grams", 200_000)]).is_empty()
+}
+
+test "a requirement doesn't cover the inputs that are only rewritten to meet it" {
+  report = with_first_row(Row {
+    when: [one_of("zone", ["home"])],
+    set: [("zone", :name("world"))],
+    then: :finish("posted"),
+  }).trace("intake")
+
+  expect report.bypassing("customs", within: [one_of("zone", ["world"])]).is_empty()
+  expect report.bypassing("customs").map(flow => "{flow}") == ["zone is home: intake[0] -> posted"]
 }
