@@ -34,9 +34,19 @@ data Choice {
 // However those fields are chosen from their sets, the rest can't be filled in.
 type Stage = choosing(Choice) | dead_end(List<Spans>) | found
 
-// A search that can be paused. It has a choice for each value that's been chosen. `blame` counts,
-// for each field, the dead ends at patterns that test it.
-type Search { chosen: List<Int>, choices: List<Choice>, stage: Stage, blame: List<Int> }
+type Search {
+  bounds: read Bounds,
+  excluded: ProofOnly<List<Pattern>>,
+  hint: [Int],
+
+  // There's a choice for each value that's been chosen.
+  chosen: List<Int>,
+  choices: List<Choice>,
+  stage: Stage,
+
+  // For each field, this counts the dead ends at patterns that test it.
+  blame: List<Int>,
+}
 
 type Answer = found(List<Int>) | no_input | unfinished
 
@@ -55,11 +65,11 @@ pub fn least_input(bounds: Bounds, excluded: [Pattern], hint: [Int] = []) -> Lis
   // The first turn is enough for most searches, and each is twice as long as the last.
   var search = Search(bounds, excluded, hint), turn = 8 * (excluded.size + bounds.sides.size + 1)
   loop {
-    invariant search.is_sound(bounds, excluded) and turn > 0
+    invariant search.is_sound() and turn > 0
 
-    decreases search.steps_left(bounds)
+    decreases search.steps_left()
 
-    var steps = turn, answer = search.run(bounds, proof_only(excluded), hint, edit steps)
+    var steps = turn, answer = search.run(edit steps)
     if answer is :unfinished {
       answer = least_by_blame(bounds, excluded, turn, edit search.blame)
     }
@@ -129,7 +139,7 @@ fn any_by_blame(
   arranged = order.arrange_bounds(bounds)
   patterns = excluded.map(pattern => order.arrange_pattern(pattern))
   var search = Search(arranged, patterns, [])
-  answer = search.run(arranged, proof_only(patterns), [], edit steps)
+  answer = search.run(edit steps)
   for field, place in order.places {
     blame[field] = blame[field].saturating_add(search.blame[place])
   }
@@ -144,42 +154,40 @@ fn any_by_blame(
 }
 
 fn Search.new(bounds: Bounds, excluded: [Pattern], hint: [Int]) -> Search {
-  claim result.is_sound(bounds, excluded)
+  claim result.is_sound() and identical(result.bounds, bounds) and result.excluded == excluded
 
   var blame = List.filled(bounds.sides.size, 0)
   stage = stage_after(proof_only(excluded), bounds, [], copy excluded, hint.get(0), edit blame)
-  Search { chosen: [], choices: [], stage, blame }
+  Search { bounds, excluded: proof_only(excluded), hint, chosen: [], choices: [], stage, blame }
 }
 
 // Goes on until it has an answer, or has used up the steps. Only an unfinished search can be run
 // again.
-fn Search.run(
-  edit self,
-  bounds: Bounds,
-  excluded: ProofOnly<List<Pattern>>,
-  hint: [Int],
-  edit steps: Int,
-) -> Answer {
-  proved require @is_sound(bounds, excluded)
-  claim result.is_true(bounds, excluded) and @blame.size == bounds.sides.size
+fn Search.run(edit self, edit steps: Int) -> Answer {
+  proved require @is_sound()
+  claim identical(@bounds, old @bounds) and @excluded == old @excluded
+  claim result.is_true(@bounds, @excluded) and @blame.size == @bounds.sides.size
   claim if result is :unfinished {
-    @is_sound(bounds, excluded) and @steps_left(bounds) + old steps <= (old self).steps_left(bounds)
+    @is_sound() and @steps_left() + old steps <= (old self).steps_left()
   }
 
   while steps > 0 {
-    invariant @is_sound(bounds, excluded)
-    invariant @steps_left(bounds) + old steps - steps <= (old self).steps_left(bounds)
+    invariant @is_sound()
+    invariant @steps_left() + old steps - steps <= (old self).steps_left()
 
     steps -= 1
+
+    // The stage is moved out, so that its lists aren't copied. `:found` fills in for it because
+    // it's the one case that holds nothing. It's only left there when the search has its answer.
     @stage = match replace(edit @stage, :found) {
       :found => return :found(replace(edit @chosen, []))
       :choosing(choice) => if choice.next_value() is some(value) {
-        proof trying_takes_a_step(choice, bounds, value)
+        proof trying_takes_a_step(choice, @bounds, value)
         threats = choice.threats.filter(threat => admits(threat, choice.field, value))
-        hinted = if choice.hinted == value { hint.get(choice.field + 1) } else { none }
+        hinted = if choice.hinted == value { @hint.get(choice.field + 1) } else { none }
         @chosen.push(value)
         @choices.push(choice)
-        stage_after(excluded, bounds, @chosen, threats, hinted, edit @blame)
+        stage_after(@excluded, @bounds, @chosen, threats, hinted, edit @blame)
       } else {
         :dead_end(choice.exhausted())
       }
@@ -187,7 +195,7 @@ fn Search.run(
         // With no choice left to change, there's no such input.
         choice = @choices.pop() else return :no_input
         _ = @chosen.pop()
-        choice.after_dead_end(bounds, sides)
+        choice.after_dead_end(@bounds, sides)
       }
     }
   }
@@ -232,6 +240,8 @@ fn widest_match(threats: [Pattern], chosen: [Int]) -> Pattern? {
   matched = threats.filter(threat => threat.fits(chosen.size) and threat.matches(chosen))
   matched.reversed().max_by(threat => {
     last = threat.conditions.first_where(condition => condition.field == chosen.size - 1)
+
+    // A threat that doesn't test the field takes all of its values, so none goes higher.
     last?.values.spans.last()?.high else Int.max_value()
   })
 }
@@ -311,16 +321,16 @@ spec fn Answer.is_true(self, bounds: Bounds, excluded: [Pattern]) -> Bool {
   }
 }
 
-spec fn Search.is_sound(self, bounds: Bounds, excluded: [Pattern]) -> Bool {
+spec fn Search.is_sound(self) -> Bool {
   @choices.size == @chosen.size
-    and @blame.size == bounds.sides.size
-    and @chosen.size <= bounds.sides.size
-    and (every field, value in @chosen { bounds.sides[field].includes(value) })
+    and @blame.size == @bounds.sides.size
+    and @chosen.size <= @bounds.sides.size
+    and (every field, value in @chosen { @bounds.sides[field].includes(value) })
     and (every field, choice in @choices {
-      choice.is_sound(bounds, excluded, @chosen[..field])
+      choice.is_sound(@bounds, @excluded, @chosen[..field])
         and choice.untried.includes(@chosen[field])
     })
-    and @stage.is_sound(bounds, excluded, @chosen)
+    and @stage.is_sound(@bounds, @excluded, @chosen)
 }
 
 spec fn starts_within(input: [Int], sides: [Spans]) -> Bool {
@@ -398,10 +408,10 @@ spec fn Stage.steps_left(self, bounds: Bounds) -> Int {
   choice.untried.member_count() * choice.steps_for_a_value(bounds) + 1
 }
 
-spec fn Search.steps_left(self, bounds: Bounds) -> Int {
+spec fn Search.steps_left(self) -> Int {
   claim result >= 0
 
-  @choices.sum(choice => choice.steps_left(bounds)) + @stage.steps_left(bounds)
+  @choices.sum(choice => choice.steps_left(@bounds)) + @stage.steps_left(@bounds)
 }
 
 proof fn trying_takes_a_step(choice: Choice, bounds: Bounds, value: Int) {

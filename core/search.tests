@@ -67,7 +67,7 @@ test "nested patterns are passed in one dead end, in whatever order they come" {
   nested = List.filled_by(1000, i => Pattern([between(0, 0, i), between(1, 0, i)]))
   excluded = each(nested, nested.reversed())
   var search = Search(bounds, excluded, []), steps = 5
-  expect search.run(bounds, proof_only(excluded), [], edit steps) == :found([0, 1000])
+  expect search.run(edit steps) == :found([0, 1000])
 }
 
 test "it doesn't try the 3^40 ways to fill in fields that aren't to blame" {
