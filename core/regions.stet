@@ -5,7 +5,7 @@
 // every row.
 import ./hiders { Hiders, Index }
 import ./patterns { Bounds, Condition, Pattern, all_fit, any_holds, any_matches, is_match }
-import ./search
+import ./turns
 
 // A region is never empty. Its example is its least input.
 pub type Region {
@@ -42,7 +42,7 @@ pub fn Region.of(take bounds: Bounds, exceptions: [Pattern]) -> Region? {
   }
 
   kept = simplify(edit bounds, exceptions)
-  example = try search.least_input(bounds, kept)
+  example = try turns.least_input(bounds, kept)
   Region { bounds, exceptions: kept, example }
 }
 
@@ -67,7 +67,7 @@ pub fn Region.within(self, pattern: Pattern) -> Region? {
   example = if pattern.matches(@example) {
     @example
   } else {
-    try search.least_input(bounds, exceptions, hint: @example)
+    try turns.least_input(bounds, exceptions, hint: @example)
   }
 
   Region { bounds, exceptions, example }
@@ -154,7 +154,7 @@ pub fn Region.without(take self, pattern: Pattern) -> Region? {
   example = if not pattern.matches(@example) {
     take @example
   } else {
-    try search.least_input(bounds, exceptions, hint: @example)
+    try turns.least_input(bounds, exceptions, hint: @example)
   }
 
   Region { bounds, exceptions, example }

@@ -6,12 +6,11 @@
 // range, and doesn't try the combinations of fields that have nothing to do with a dead end. Its
 // choices are kept in a list, since there may be more fields than the stack has room for.
 //
-// Taking the fields in their declared order finds the least input first. But if many fields only
-// matter through a later one, as measures do through an item's kind, it tries every mix of them. So
-// a long search takes turns with another, which starts with the fields that are most often to
-// blame.
-import ./orders { Order }
-import ./patterns { Bounds, Pattern, all_admit, all_fit, any_matches }
+// It can be paused, so that turns.stet can share the time between two searches.
+
+part proofs/search
+
+import ./patterns { Bounds, Pattern, all_admit, any_matches }
 import ./spans { Spans }
 
 // The choice of one field's value, once the fields before it have theirs.
@@ -34,9 +33,9 @@ data Choice {
 // However those fields are chosen from their sets, the rest can't be filled in.
 type Stage = choosing(Choice) | dead_end(List<Spans>) | found
 
-type Search {
-  bounds: read Bounds,
-  excluded: ProofOnly<List<Pattern>>,
+pub type Search {
+  pub readonly bounds: read Bounds,
+  pub readonly excluded: ProofOnly<List<Pattern>>,
   hint: [Int],
 
   // There's a choice for each value that's been chosen.
@@ -45,115 +44,14 @@ type Search {
   stage: Stage,
 
   // For each field, this counts the dead ends at patterns that test it.
-  blame: List<Int>,
+  pub blame: List<Int>,
 }
 
-type Answer = found(List<Int>) | no_input | unfinished
+pub type Answer = found(List<Int>) | no_input | unfinished
 
-// Returns the least such input, comparing the first field first. If the caller knows that none is
-// less than some input, passing that as the hint saves going over the same dead ends again. A wrong
-// hint only changes which input is found.
-pub fn least_input(bounds: Bounds, excluded: [Pattern], hint: [Int] = []) -> List<Int>? {
-  proved require all_fit(excluded, bounds.sides.size)
-  claim if result is some(input) { bounds.includes(input) and not any_matches(excluded, input) }
-  claim every input: List<Int> {
-    if result is none and bounds.includes(input) { any_matches(excluded, input) }
-  }
-
-  claim terminates
-
-  // The first turn is enough for most searches, and each is twice as long as the last.
-  var search = Search(bounds, excluded, hint), turn = 8 * (excluded.size + bounds.sides.size + 1)
-  loop {
-    invariant search.is_sound() and turn > 0
-
-    decreases search.steps_left()
-
-    var steps = turn, answer = search.run(edit steps)
-    if answer is :unfinished {
-      answer = least_by_blame(bounds, excluded, turn, edit search.blame)
-    }
-
-    match take answer {
-      :found(input) => return input
-      :no_input => return none
-      :unfinished => turn = turn.saturating_mul(2)
-    }
-  }
-}
-
-// Finds any input, and then lowers each of its fields in their declared order. Another order is
-// often no better, so it only gets a part of the turn until it has found something.
-fn least_by_blame(bounds: Bounds, excluded: [Pattern], turn: Int, edit blame: List<Int>) -> Answer {
-  proved require all_fit(excluded, bounds.sides.size) and blame.size == bounds.sides.size
-  claim result.is_true(bounds, excluded) and blame.size == old blame.size
-
-  var steps = turn / 4
-  first = any_by_blame(bounds, excluded, edit steps, edit blame)
-  :found(known) = first else return first
-  var least = known, left = copy bounds
-  steps = turn
-  for field, side in bounds.sides {
-    invariant bounds.includes(least) and not any_matches(excluded, least)
-    invariant every at, kept in left.sides {
-      every n: Int {
-        if kept.includes(n) { bounds.sides[at].includes(n) }
-      }
-    }
-
-    while side.least() != least[field] {
-      invariant bounds.includes(least) and not any_matches(excluded, least)
-      invariant every at, kept in left.sides {
-        every n: Int {
-          if kept.includes(n) { bounds.sides[at].includes(n) }
-        }
-      }
-
-      decreases least[field] - Int.min_value()
-
-      left.sides[field] = side.without(spans.between(least[field], Int.max_value()))
-      match any_by_blame(left, excluded, edit steps, edit blame) {
-        :found(lower) => least = lower
-        :no_input => break
-        :unfinished => return :unfinished
-      }
-    }
-
-    left.sides[field] = spans.between(least[field], least[field])
-  }
-
-  :found(least)
-}
-
-// Searches with the most blamed fields first, so the input that it finds needn't be the least.
-fn any_by_blame(
-  bounds: Bounds,
-  excluded: [Pattern],
-  edit steps: Int,
-  edit blame: List<Int>,
-) -> Answer {
-  proved require all_fit(excluded, bounds.sides.size) and blame.size == bounds.sides.size
-  claim result.is_true(bounds, excluded) and blame.size == old blame.size
-
-  order = Order.highest_first(blame)
-  arranged = order.arrange_bounds(bounds)
-  patterns = excluded.map(pattern => order.arrange_pattern(pattern))
-  var search = Search(arranged, patterns, [])
-  answer = search.run(edit steps)
-  for field, place in order.places {
-    blame[field] = blame[field].saturating_add(search.blame[place])
-  }
-
-  prove every input: List<Int> {
-    if answer is :no_input and bounds.includes(input) { any_matches(excluded, input) }
-  } by {
-    orders.order_is_undone(order, input)
-  }
-
-  if answer is :found(input) { :found(order.restore(input)) } else { answer }
-}
-
-fn Search.new(bounds: Bounds, excluded: [Pattern], hint: [Int]) -> Search {
+// With no hint, the search finds the least input, comparing the first field first. With one, it
+// tries the hint's values and those above them first.
+pub fn Search.new(bounds: Bounds, excluded: [Pattern], hint: [Int]) -> Search {
   claim result.is_sound() and identical(result.bounds, bounds) and result.excluded == excluded
 
   var blame = List.filled(bounds.sides.size, 0)
@@ -163,7 +61,7 @@ fn Search.new(bounds: Bounds, excluded: [Pattern], hint: [Int]) -> Search {
 
 // Goes on until it has an answer, or has used up the steps. Only an unfinished search can be run
 // again.
-fn Search.run(edit self, edit steps: Int) -> Answer {
+pub fn Search.run(edit self, edit steps: Int) -> Answer {
   proved require @is_sound()
   claim identical(@bounds, old @bounds) and @excluded == old @excluded
   claim result.is_true(@bounds, @excluded) and @blame.size == @bounds.sides.size
@@ -311,7 +209,7 @@ fn sides_of(pattern: Pattern, field_count: Size) -> List<Spans> {
   bounds.sides
 }
 
-spec fn Answer.is_true(self, bounds: Bounds, excluded: [Pattern]) -> Bool {
+pub spec fn Answer.is_true(self, bounds: Bounds, excluded: [Pattern]) -> Bool {
   match self {
     :found(input) => bounds.includes(input) and not any_matches(excluded, input)
     :no_input => every input: List<Int> {
@@ -319,105 +217,4 @@ spec fn Answer.is_true(self, bounds: Bounds, excluded: [Pattern]) -> Bool {
     }
     :unfinished => true
   }
-}
-
-spec fn Search.is_sound(self) -> Bool {
-  @choices.size == @chosen.size
-    and @blame.size == @bounds.sides.size
-    and @chosen.size <= @bounds.sides.size
-    and (every field, value in @chosen { @bounds.sides[field].includes(value) })
-    and (every field, choice in @choices {
-      choice.is_sound(@bounds, @excluded, @chosen[..field])
-        and choice.untried.includes(@chosen[field])
-    })
-    and @stage.is_sound(@bounds, @excluded, @chosen)
-}
-
-spec fn starts_within(input: [Int], sides: [Spans]) -> Bool {
-  sides.size <= input.size and every field, side in sides { side.includes(input[field]) }
-}
-
-// The threats are among the excluded patterns, and an input that starts with the chosen values has
-// escaped the others.
-spec fn are_threats(threats: [Pattern], excluded: [Pattern], chosen: [Int]) -> Bool {
-  every input: List<Int> {
-    (if any_matches(threats, input) { any_matches(excluded, input) })
-      and if chosen.is_prefix_of(input) and any_matches(excluded, input) {
-        any_matches(threats, input)
-      }
-  }
-}
-
-spec fn Choice.is_sound(self, bounds: Bounds, excluded: [Pattern], chosen: [Int]) -> Bool {
-  opaque
-  @field == chosen.size
-    and @field < bounds.sides.size
-    and are_threats(@threats, excluded, chosen)
-    and starts_within(chosen, @reason)
-    and (every n: Int {
-      if @untried.includes(n) { bounds.sides[@field].includes(n) }
-    })
-    and every input: List<Int> {
-      if bounds.includes(input)
-          and starts_within(input, @reason)
-          and not @untried.includes(input[@field]) {
-        any_matches(excluded, input)
-      }
-    }
-}
-
-spec fn Stage.is_sound(self, bounds: Bounds, excluded: [Pattern], chosen: [Int]) -> Bool {
-  match self {
-    :found => chosen.size == bounds.sides.size and not any_matches(excluded, chosen)
-    :choosing(choice) => choice.is_sound(bounds, excluded, chosen)
-    :dead_end(sides) => is_dead_end(sides, bounds, excluded, chosen)
-  }
-}
-
-spec fn is_dead_end(sides: [Spans], bounds: Bounds, excluded: [Pattern], chosen: [Int]) -> Bool {
-  sides.size == chosen.size and starts_within(chosen, sides) and every input: List<Int> {
-    if bounds.includes(input) and starts_within(input, sides) { any_matches(excluded, input) }
-  }
-}
-
-// The rest of this file shows that the search ends, even if it tries every value of every field.
-
-spec fn steps_to_fill(field_count: Int) -> Int {
-  opaque
-
-  claim result >= 0
-
-  if field_count <= 0 { 0 } else { (1 << 64) * (steps_to_fill(field_count - 1) + 2) + 1 }
-}
-
-spec fn Choice.steps_for_a_value(self, bounds: Bounds) -> Int {
-  steps_to_fill(bounds.sides.size - @field - 1) + 2
-}
-
-// The steps that are left once the value that's being tried has led to a dead end.
-spec fn Choice.steps_left(self, bounds: Bounds) -> Int {
-  claim result >= 0
-
-  max(@untried.member_count() - 1, 0) * @steps_for_a_value(bounds) + 2
-}
-
-spec fn Stage.steps_left(self, bounds: Bounds) -> Int {
-  claim result >= 0
-
-  :choosing(choice) = self else return 0
-  choice.untried.member_count() * choice.steps_for_a_value(bounds) + 1
-}
-
-spec fn Search.steps_left(self) -> Int {
-  claim result >= 0
-
-  @choices.sum(choice => choice.steps_left(@bounds)) + @stage.steps_left(@bounds)
-}
-
-proof fn trying_takes_a_step(choice: Choice, bounds: Bounds, value: Int) {
-  require choice.untried.includes(value)
-  claim choice.steps_left(bounds) + steps_to_fill(bounds.sides.size - choice.field - 1)
-    < Stage.choosing(choice).steps_left(bounds)
-
-  spans.has_a_member(choice.untried, value)
 }

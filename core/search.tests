@@ -1,7 +1,9 @@
 import random
+import ./lowering { least_by_blame }
 import ./samples {
   SmallPattern, SmallValue, between, pattern_of, plainly_matches, small_bounds, small_inputs,
 }
+import ./turns { least_input }
 
 test "it finds what trying every input finds" (within: SmallPattern, excluded: List<SmallPattern>) {
   var bounds = small_bounds()
