@@ -5,8 +5,11 @@ import ./patterns { Bounds, Pattern, all_fit, any_matches }
 import ./search { Answer, Search }
 import ./spans
 
-// Finds any input, and then lowers each of its fields in their declared order. Another order is
-// often no better, so it only gets a part of the turn until it has found something.
+// Another order is often no better, so until it has found an input it only gets this part of a
+// turn. That limits what's wasted on a network that no order helps, to 10 to 30% on random ones.
+const trial_divisor = 4
+
+// Finds any input, and then lowers each of its fields in their declared order.
 pub fn least_by_blame(
   bounds: Bounds,
   excluded: [Pattern],
@@ -16,38 +19,39 @@ pub fn least_by_blame(
   proved require all_fit(excluded, bounds.sides.size) and blame.size == bounds.sides.size
   claim result.is_true(bounds, excluded) and blame.size == old blame.size
 
-  var steps = turn / 4
+  var steps = turn / trial_divisor
   first = any_by_blame(bounds, excluded, edit steps, edit blame)
   :found(known) = first else return first
-  var least = known, left = copy bounds
   steps = turn
-  for field, side in bounds.sides {
-    invariant bounds.includes(least) and not any_matches(excluded, least)
+
+  // The fields before this one are as low as they can be, and `left` holds them there.
+  var least = known, left = copy bounds, field = 0
+  while field < bounds.sides.size {
+    invariant field >= 0 and bounds.includes(least) and not any_matches(excluded, least)
     invariant every at, kept in left.sides {
       every n: Int {
         if kept.includes(n) { bounds.sides[at].includes(n) }
       }
     }
 
-    while side.least() != least[field] {
-      invariant bounds.includes(least) and not any_matches(excluded, least)
-      invariant every at, kept in left.sides {
-        every n: Int {
-          if kept.includes(n) { bounds.sides[at].includes(n) }
-        }
-      }
+    decreases (bounds.sides.size - field, (least.get(field) else 0) - Int.min_value())
 
-      decreases least[field] - Int.min_value()
-
+    side = bounds.sides[field]
+    lower: Answer = if side.least() == least[field] {
+      :no_input
+    } else {
       left.sides[field] = side.without(spans.between(least[field], Int.max_value()))
-      match any_by_blame(left, excluded, edit steps, edit blame) {
-        :found(lower) => least = lower
-        :no_input => break
-        :unfinished => return :unfinished
-      }
+      any_by_blame(left, excluded, edit steps, edit blame)
     }
 
-    left.sides[field] = spans.between(least[field], least[field])
+    match take lower {
+      :found(input) => least = input
+      :no_input => {
+        left.sides[field] = spans.between(least[field], least[field])
+        field += 1
+      }
+      :unfinished => return :unfinished
+    }
   }
 
   :found(least)

@@ -7,6 +7,11 @@ import ./lowering { least_by_blame }
 import ./patterns { Bounds, Pattern, all_fit, any_matches }
 import ./search { Search }
 
+// The first turn has this many steps for each pattern and each field. Meeting a pattern once takes
+// two, so an easy search has room to end before another order is set up. The number only affects
+// speed.
+const first_turn_steps = 8
+
 // Returns the least such input, comparing the first field first. If the caller knows that none is
 // less than some input, passing that as the hint saves going over the same dead ends again. A wrong
 // hint only changes which input is found.
@@ -19,8 +24,9 @@ pub fn least_input(bounds: Bounds, excluded: [Pattern], hint: [Int] = []) -> Lis
 
   claim terminates
 
-  // The first turn is enough for most searches, and each is twice as long as the last.
-  var search = Search(bounds, excluded, hint), turn = 8 * (excluded.size + bounds.sides.size + 1)
+  // The other order starts afresh on each turn, so the turns double to let it finish.
+  var search = Search(bounds, excluded, hint)
+  var turn = first_turn_steps * (excluded.size + bounds.sides.size + 1)
   loop {
     invariant search.is_sound() and turn > 0
 
