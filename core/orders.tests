@@ -1,4 +1,4 @@
-import ./samples { SmallPattern, pattern_of, plainly_matches, small_bounds, small_inputs }
+import ./samples { SmallPattern, bounds_of, pattern_of, plainly_matches, small_inputs }
 
 test "the highest scores come first, and ties keep their order" {
   expect Order.highest_first([1, 5, 1, 9]).fields == [3, 1, 0, 2]
@@ -10,8 +10,7 @@ test "arranged bounds and patterns have the same inputs, once those are restored
   pattern: SmallPattern,
 ) {
   order = Order.highest_first(scores)
-  var bounds = small_bounds()
-  bounds.narrow(pattern_of(within))
+  bounds = bounds_of(within)
   for input in small_inputs() {
     restored = order.restore(input)
     expect order.arrange_bounds(bounds).has(input) == plainly_matches(within, restored)

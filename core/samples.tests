@@ -7,8 +7,11 @@ import ./spans { Span }
 pub type SmallField = Int where 0 <= it <= 2
 pub type SmallValue = Int where 0 <= it <= 3
 
+// A pattern may also name a value that no input has.
+pub type TestedValue = Int where 0 <= it <= 4
+
 // Each pair is a field and the values that it may have.
-pub type SmallPattern = List<(SmallField, List<SmallValue>)> where it.size <= 3
+pub type SmallPattern = List<(SmallField, List<TestedValue>)> where it.size <= 3
 
 pub fn small_bounds() -> Bounds { Bounds { sides: List.filled(3, spans.between(0, 3)) } }
 
@@ -17,7 +20,7 @@ pub fn small_inputs() -> List<List<Int>> {
   List.filled_by(64, n => List.filled_by(3, field => n / 4.pow(2 - field) % 4))
 }
 
-pub fn pattern_of(pairs: [(SmallField, List<SmallValue>)]) -> Pattern {
+pub fn pattern_of(pairs: [(SmallField, List<TestedValue>)]) -> Pattern {
   Pattern(pairs.map(((field, values)) => {
     Condition { field, values: spans.union_of(values.map(n => Span { low: n, high: n })) }
   }))
@@ -25,6 +28,19 @@ pub fn pattern_of(pairs: [(SmallField, List<SmallValue>)]) -> Pattern {
 
 pub fn plainly_matches(pattern: SmallPattern, input: [Int]) -> Bool {
   pattern.all(((field, values)) => values.any(value => value == input[field]))
+}
+
+pub fn bounds_of(within: SmallPattern) -> Bounds {
+  var bounds = small_bounds()
+  bounds.narrow(pattern_of(within))
+  bounds
+}
+
+// Tries every input, and keeps those that match `within` and none of the excluded patterns.
+pub fn inputs_left(within: SmallPattern, excluded: [SmallPattern]) -> List<List<Int>> {
+  small_inputs().filter(input => {
+    plainly_matches(within, input) and not excluded.any(other => plainly_matches(other, input))
+  })
 }
 
 pub fn between(field: Size, low: Int, high: Int) -> Condition {
