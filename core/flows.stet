@@ -4,9 +4,10 @@
 // and each test is read back through it.
 import ./hiders { Hiders }
 import ./patterns { Pattern }
-import ./regions { Part, Region }
+import ./regions { Region }
 import ./rewrites { Rewrites }
 import ./routes { Hop, Outcome, Route, Rulebook, State }
+import ./splits { Part, split }
 import ./states
 
 // The inputs that take one route, and what's been written over their fields by the end of it.
@@ -148,7 +149,7 @@ fn split_by_loop(
 
   proof branch_fits(book, start, branch)
   repeats = List.filled_by(branch.path.size, at => repeating(book, branch, table, at))
-  branch.inputs.split(repeats, edit hiders).map(part => {
+  split(branch.inputs, repeats, edit hiders).map(part => {
     stage: Stage = if part.position is some(at) { :ended(:looped(at)) } else { :entered(table) }
     Branch { ..branch, inputs: part.inputs, stage }
   })
@@ -181,7 +182,7 @@ fn split_by_row(
   }
 
   tests = book.tables[table].map(rule => branch.rewrites.originals_matching(rule.when))
-  parts = branch.inputs.split(tests, edit hiders)
+  parts = split(branch.inputs, tests, edit hiders)
   prove every part in parts {
     every input: List<Int> {
       if part.inputs.includes(input) {

@@ -4,73 +4,78 @@
 // version repeats the first one's. Going through all of a flow's exceptions for each of those rows
 // would take time for the cube of the rows. What's remembered only says which ones to try first, so
 // it can't make an answer wrong.
-import ./patterns { Bounds, Pattern, all_fit, any_matches }
+import ./patterns { Bounds, Pattern }
 import ./regions { Region }
 
 // Equal patterns have the same digest, and others seldom do.
 type Digest = u64
 
-// For each pattern that has been hidden, the exceptions that hid it.
-pub type Hiders { exceptions: Map<Digest, List<Digest>> }
+pub type Hiders {
+  // Every pattern that has been hidden.
+  hidden: Set<Digest>,
 
-// Where each exception of one region is in its list. It's filled in when it's first needed.
-pub type Index { positions: Map<Digest, Size> }
+  // For each one that has been hidden more than once, the exceptions that hid it.
+  exceptions: Map<Digest, List<Digest>>,
+}
 
-pub fn Hiders.new() -> Hiders { Hiders { exceptions: Map() } }
+// A region whose exceptions can be looked up. Their positions are none until they're first needed.
+pub type IndexedRegion { pub readonly region: Region, positions: Map<Digest, Size>? }
 
-pub fn Index.new() -> Index { Index { positions: Map() } }
+pub fn Hiders.new() -> Hiders { Hiders { hidden: Set(), exceptions: Map() } }
 
-// Whether exceptions that hid the pattern before are among these, and hide it within these bounds.
-pub fn Hiders.hide(
-  self,
-  pattern: Pattern,
-  bounds: Bounds,
-  exceptions: [Pattern],
-  edit index: Index,
-) -> Bool {
-  proved require pattern.fits(bounds.sides.size) and all_fit(exceptions, bounds.sides.size)
+pub fn IndexedRegion.new(take region: Region) -> IndexedRegion {
+  IndexedRegion { region, positions: none }
+}
+
+// Whether the region has exceptions that hid the pattern before, and those hide it here too. If
+// not, it may still be hidden in a new way.
+pub fn Hiders.is_hidden(self, pattern: Pattern, edit indexed: IndexedRegion) -> Bool {
+  proved require pattern.fits(indexed.region.bounds.sides.size)
   claim every input: List<Int> {
-    if result and bounds.includes(input) and pattern.includes(input) {
-      any_matches(exceptions, input)
-    }
+    if result and indexed.region.includes(input) { not pattern.includes(input) }
   }
 
   digests = @exceptions.get(digest_of(pattern)) else return false
-  if digests.is_empty() { return false }
-  if index.positions.is_empty() {
-    for at, exception in exceptions { index.positions[digest_of(exception)] = at }
-  }
-
+  region = indexed.region
+  if indexed.positions is none { indexed.positions = positions_of(region.exceptions) }
+  positions = indexed.positions else never
   var suspects = List<Pattern>()
   for digest in digests {
-    invariant every suspect in suspects { exceptions.has(suspect) }
+    invariant every suspect in suspects { region.exceptions.has(suspect) }
 
-    suspect = exceptions.get(index.positions.get(digest) else continue) else continue
-    if covers(suspect, pattern, bounds) { return true }
+    suspect = region.exceptions.get(positions.get(digest) else continue) else continue
+    if covers(suspect, pattern, region.bounds) { return true }
     suspects.push(suspect)
   }
 
-  suspects.size > 1 and Region.of(narrowed(bounds, pattern), suspects) is none
+  suspects.size > 1 and Region.of(narrowed(region.bounds, pattern), suspects) is none
 }
 
-// Notes that the exceptions hide the pattern. If one does that alone, it's added to those that are
-// known, since other flows may have the others. If not, all that could have a part replace them.
-pub fn Hiders.note(edit self, pattern: Pattern, bounds: Bounds, exceptions: [Pattern]) {
-  proved require pattern.fits(bounds.sides.size) and all_fit(exceptions, bounds.sides.size)
+// Notes that the region's exceptions hide the pattern. If one does that alone, it's added to those
+// that are known, since other flows may have the others. If not, all that could have a part replace
+// them.
+pub fn Hiders.note(edit self, pattern: Pattern, region: Region) {
+  proved require pattern.fits(region.bounds.sides.size)
 
   // Many rows are only met once, so the work waits until one is hidden for the second time.
   digest = digest_of(pattern)
-  edit digests = @exceptions.get(digest) else {
-    @exceptions[digest] = []
-    return
-  }
+  is_first_time = @hidden.add(digest)
+  if is_first_time { return }
 
-  if exceptions.first_where(exception => covers(exception, pattern, bounds)) is some(exception) {
+  edit digests = @exceptions.get_or_insert(digest, [])
+  if region.exceptions.first_where(exception => covers(exception, pattern, region.bounds))
+      is some(exception) {
     digests.push_unique(digest_of(exception))
   } else {
-    hidden = narrowed(bounds, pattern)
-    digests = exceptions.filter(exception => not hidden.misses(exception)).map(digest_of)
+    hidden = narrowed(region.bounds, pattern)
+    digests = region.exceptions.filter(exception => not hidden.misses(exception)).map(digest_of)
   }
+}
+
+fn positions_of(exceptions: [Pattern]) -> Map<Digest, Size> {
+  var positions = Map<Digest, Size>()
+  for at, exception in exceptions { positions[digest_of(exception)] = at }
+  positions
 }
 
 // Whether each of the exception's conditions follows from one of the pattern's, or from the bounds.

@@ -1,13 +1,17 @@
-import ./samples { SmallPattern, between, pattern_of, plainly_matches, small_bounds, small_inputs }
+import ./samples { SmallPattern, between, inputs_left, pattern_of, small_bounds }
+
+fn small_region(exceptions: [Pattern]) -> Region {
+  Region.of(small_bounds(), exceptions) else panic("the exceptions leave an input")
+}
 
 fn hides(hiders: Hiders, pattern: Pattern, exceptions: [Pattern]) -> Bool {
-  var index = Index()
-  hiders.hide(pattern, small_bounds(), exceptions, edit index)
+  var indexed = IndexedRegion(small_region(exceptions))
+  hiders.is_hidden(pattern, edit indexed)
 }
 
 fn noting_twice(pattern: Pattern, exceptions: [Pattern]) -> Hiders {
   var hiders = Hiders()
-  for _ in 0..2 { hiders.note(pattern, small_bounds(), exceptions) }
+  for _ in 0..2 { hiders.note(pattern, small_region(exceptions)) }
   hiders
 }
 
@@ -18,7 +22,7 @@ fn square(low: Int, high: Int) -> Pattern {
 test "a row is known to be hidden wherever an exception that hid it turns up again" {
   expect not hides(Hiders(), square(1, 1), [square(0, 1)])
   var hiders = noting_twice(square(1, 1), [square(3, 3), square(0, 1)])
-  hiders.note(square(1, 1), small_bounds(), [square(1, 2)])
+  hiders.note(square(1, 1), small_region([square(1, 2)]))
   expect hides(hiders, square(1, 1), [each(square(0, 1), square(1, 2)), square(3, 3)])
   expect not hides(hiders, square(1, 1), [square(3, 3)])
 }
@@ -36,10 +40,14 @@ test "nothing that's remembered hides a row that an input reaches" (
   before: List<SmallPattern>,
   now: List<SmallPattern>,
 ) {
-  hiders = noting_twice(pattern_of(row), (now + before).map(other => pattern_of(other)))
-  is_reached = small_inputs().any(input => {
-    plainly_matches(row, input) and not now.any(other => plainly_matches(other, input))
-  })
+  if inputs_left(row, now).is_empty() { return }
 
-  expect not (is_reached and hides(hiders, pattern_of(row), now.map(other => pattern_of(other))))
+  // A region is never empty, so this leaves out each earlier exception that would empty it.
+  var noted = copy now
+  for other in before {
+    if not inputs_left([], noted + [other]).is_empty() { noted.push(other) }
+  }
+
+  hiders = noting_twice(pattern_of(row), noted.map(other => pattern_of(other)))
+  expect not hides(hiders, pattern_of(row), now.map(other => pattern_of(other)))
 }

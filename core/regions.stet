@@ -3,8 +3,7 @@
 // That's the shape of what reaches a row of a first-match table, so a region has at most one
 // exception for each row that it has passed. Cutting it into plain boxes could double its size at
 // every row.
-import ./hiders { Hiders, Index }
-import ./patterns { Bounds, Condition, Pattern, all_fit, any_holds, any_matches, is_match }
+import ./patterns { Bounds, Condition, Pattern, all_fit, any_holds, any_matches }
 import ./turns
 
 // A region is never empty. Its example is its least input.
@@ -16,9 +15,6 @@ pub type Region {
   claim is_in(@bounds, @exceptions, @example)
   claim all_fit(@exceptions, @bounds.sides.size)
 
-// The inputs of a region that first match the pattern at this position, or that match none.
-pub data Part { inputs: Region, position: Size? }
-
 pub spec fn is_in(bounds: Bounds, exceptions: [Pattern], input: [Int]) -> Bool {
   bounds.includes(input) and not any_matches(exceptions, input)
 }
@@ -26,12 +22,6 @@ pub spec fn is_in(bounds: Bounds, exceptions: [Pattern], input: [Int]) -> Bool {
 pub spec fn Region.includes(self, input: [Int]) -> Bool {
   opaque
   is_in(@bounds, @exceptions, input)
-}
-
-// Whether this is the position of the first pattern that the input matches, or none if it has none.
-pub spec fn is_first_match(patterns: [Pattern?], input: [Int], position: Int?) -> Bool {
-  (if position is some(at) { 0 <= at < patterns.size and is_match(patterns[at], input) })
-    and every at in 0..(position else patterns.size) { not is_match(patterns[at], input) }
 }
 
 // Returns none if there would be nothing in the region, as do `within` and `without`.
@@ -60,7 +50,13 @@ pub fn Region.within(self, pattern: Pattern) -> Region? {
       == (@includes(input) and pattern.includes(input))
   }
 
-  if @bounds.misses(pattern) { return none }
+  if @bounds.misses(pattern) { none } else { @search_within(pattern) }
+}
+
+// The slow way to that part, for a caller that has tried shortcuts of its own.
+pub fn Region.search_within(self, pattern: Pattern) -> Region? {
+  proved require pattern.fits(@bounds.sides.size)
+
   var bounds = copy @bounds
   bounds.narrow(pattern)
   exceptions = simplify(edit bounds, @exceptions)
@@ -71,71 +67,6 @@ pub fn Region.within(self, pattern: Pattern) -> Region? {
   }
 
   Region { bounds, exceptions, example }
-}
-
-// Divides the region by the first pattern that each input matches. A none matches nothing.
-pub fn Region.split(take self, patterns: [Pattern?], edit hiders: Hiders) -> List<Part> {
-  proved require every candidate in patterns {
-    if candidate is some(pattern) { pattern.fits(@bounds.sides.size) }
-  }
-
-  claim every input: List<Int> {
-    result.count(part => part.inputs.includes(input)) == Int((old self).includes(input))
-  }
-
-  claim every part in result {
-    every input: List<Int> {
-      if part.inputs.includes(input) {
-        (old self).includes(input) and is_first_match(patterns, input, part.position)
-      }
-    }
-  }
-
-  var parts = List<Part>(), rest = self, index = Index()
-  for position, candidate in patterns {
-    invariant rest.bounds.sides.size == old @bounds.sides.size
-    invariant every input: List<Int> {
-      parts.count(part => part.inputs.includes(input)) + Int(rest.includes(input))
-        == Int((old self).includes(input))
-    }
-
-    invariant every input: List<Int> {
-      if rest.includes(input) {
-        (old self).includes(input) and every at in 0..position { not is_match(patterns[at], input) }
-      }
-    }
-
-    pattern = candidate else continue
-    inputs = rest.within_unless_hidden(pattern, edit hiders, edit index) else continue
-    parts.push(Part { inputs, position })
-    rest = rest.without(pattern) else return parts
-    index = Index()  // The exceptions may have moved.
-  }
-
-  parts.push(Part { inputs: rest, position: none })
-  parts
-}
-
-// Gives what `within` does, but is quick if the pattern is hidden in a way that it has been before.
-fn Region.within_unless_hidden(
-  self,
-  pattern: Pattern,
-  edit hiders: Hiders,
-  edit index: Index,
-) -> Region? {
-  proved require pattern.fits(@bounds.sides.size)
-  claim every input: List<Int> {
-    (result is some(part) and part.includes(input))
-      == (@includes(input) and pattern.includes(input))
-  }
-
-  if @bounds.misses(pattern) or hiders.hide(pattern, @bounds, @exceptions, edit index) {
-    return none
-  }
-
-  part = @within(pattern)
-  if part is none { hiders.note(pattern, @bounds, @exceptions) }
-  part
 }
 
 // The part of the region that doesn't match the pattern.
