@@ -1,9 +1,7 @@
+import ./patterns { Bounds, Pattern }
 import ./samples {
   SmallField, SmallPattern, SmallValue, between, pattern_of, small_bounds, small_inputs,
-}
-
-fn small_region(exceptions: [Pattern]) -> Region {
-  Region.of(small_bounds(), exceptions) else panic("the exceptions leave an input")
+  small_region,
 }
 
 test "one usual number gives the least of the nearest inputs" (

@@ -1,8 +1,4 @@
-import ./samples { SmallPattern, between, inputs_left, pattern_of, small_bounds }
-
-fn small_region(exceptions: [Pattern]) -> Region {
-  Region.of(small_bounds(), exceptions) else panic("the exceptions leave an input")
-}
+import ./samples { SmallPattern, between, inputs_left, pattern_of, small_region }
 
 fn hides(hiders: Hiders, pattern: Pattern, exceptions: [Pattern]) -> Bool {
   var indexed = IndexedRegion(small_region(exceptions))

@@ -4,9 +4,10 @@
 // exception for each row that it has passed. Cutting it into plain boxes could double its size at
 // every row.
 import ./patterns { Bounds, Condition, Pattern, all_fit, any_holds, any_matches }
+import ./spans { Spans }
 import ./turns
 
-// A region is never empty. Its example is its least input.
+// A region is never empty. Its example is its least input, unless `keep` has narrowed it.
 pub type Region {
   pub readonly bounds: Bounds,
   pub readonly exceptions: List<Pattern>,
@@ -15,7 +16,7 @@ pub type Region {
   claim is_in(@bounds, @exceptions, @example)
   claim all_fit(@exceptions, @bounds.sides.size)
 
-pub spec fn is_in(bounds: Bounds, exceptions: [Pattern], input: [Int]) -> Bool {
+spec fn is_in(bounds: Bounds, exceptions: [Pattern], input: [Int]) -> Bool {
   bounds.includes(input) and not any_matches(exceptions, input)
 }
 
@@ -89,6 +90,51 @@ pub fn Region.without(take self, pattern: Pattern) -> Region? {
   }
 
   Region { bounds, exceptions, example }
+}
+
+// Keeps the inputs whose field has one of the values. If there are none, it keeps them all and
+// returns false. The example may no longer be the least, so use `least` to find that.
+pub fn Region.keep(edit self, field: Size, values: Spans) -> Bool {
+  proved require field < @example.size
+  claim @example.size == old @example.size and @includes(@example)
+  claim if result { values.includes(@example[field]) } else { @example == old @example }
+  claim every input: List<Int> {
+    if result {
+      @includes(input) == ((old self).includes(input) and values.includes(input[field]))
+    }
+  }
+
+  claim every input: List<Int> {
+    if not result {
+      @includes(input) == (old self).includes(input)
+        and not (@includes(input) and values.includes(input[field]))
+    }
+  }
+
+  side = @bounds.sides[field].intersection(values)
+  value = side.least() else return false
+  old_side = replace(edit @bounds.sides[field], side)
+  old_value = replace(edit @example[field], value)
+
+  // Changing the one field often gives another input. That saves a search, which takes time for
+  // every field.
+  if not @exceptions.any(exception => exception.matches(@example)) { return true }
+  if Region.of(@bounds, @exceptions) is some(region) {
+    self = region
+    return true
+  }
+
+  @bounds.sides[field] = old_side
+  @example[field] = old_value
+  false
+}
+
+// Searches for the least input, without trusting the example to be it.
+pub fn Region.least(self) -> List<Int> {
+  claim @includes(result)
+
+  region = Region.of(@bounds, @exceptions) else never
+  region.example
 }
 
 // Moves what it can of the exceptions into the bounds, and returns those that are still needed.

@@ -1,5 +1,4 @@
 import ./samples { SmallPattern, between, pattern_of, plainly_matches, small_bounds, small_inputs }
-import ./spans
 
 type Step = within(SmallPattern) | without(SmallPattern)
 

@@ -1,5 +1,6 @@
 // A world that's small enough for a test to try every input: three fields, each from 0 to 3.
 import ./patterns { Bounds, Condition, Pattern }
+import ./regions { Region }
 import ./rewrites { Rewrites }
 import ./routes { Action, Hop, Rule }
 import ./spans { Span }
@@ -34,6 +35,10 @@ pub fn bounds_of(within: SmallPattern) -> Bounds {
   var bounds = small_bounds()
   bounds.narrow(pattern_of(within))
   bounds
+}
+
+pub fn small_region(exceptions: [Pattern]) -> Region {
+  Region.of(small_bounds(), exceptions) else panic("the exceptions leave an input")
 }
 
 // Tries every input, and keeps those that match `within` and none of the excluded patterns.
