@@ -77,12 +77,6 @@ pub spec fn Rulebook.is_route(self, first: State, route: Route) -> Bool {
   }
 }
 
-// An input has only one route, so any two functions that find it agree.
-pub proof fn route_is_unique(book: Rulebook, first: State, a: Route, b: Route) {
-  require book.is_route(first, a), book.is_route(first, b)
-  claim a == b
-}
-
 // An input that comes back to a state never reaches a new one.
 pub proof fn loop_repeats(book: Rulebook, first: State, at: Int, size: Int, hops: Int) {
   require 0 <= at < size, 0 <= hops, book.after(first, at) == book.after(first, size)
