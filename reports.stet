@@ -2,28 +2,6 @@
 
 part of tabletrace
 
-// A set of inputs, as they were before any table rewrote them. It's never empty.
-pub type Region {
-  schema: Frozen<Schema>,
-  members: regions.Region,
-
-  // The values that its tests may name. A change's schema has the values of two versions, and a
-  // trace of one would refuse a choice that only the other has.
-  nameable: Frozen<Bounds>,
-}
-  claim @members.bounds.sides.size == @schema.columns.size
-  claim every codes: List<Int> {
-    if @members.includes(codes) { @schema.can_decode(codes) and @nameable.includes(codes) }
-  }
-
-  claim @schema.encloses(@nameable.value)
-
-pub spec fn Region.declared_fields(self) -> [Field] { @schema.declared }
-
-pub spec fn Region.includes(self, input: SpecInput) -> Bool {
-  is_input(@declared_fields(), input) and @members.includes(@schema.codes_of(input))
-}
-
 // Inputs that all take the same path to the same outcome. `rewrites` has the last value that was
 // written to each field, and the other fields end as they began.
 pub data Flow { inputs: Region, path: List<Hop>, outcome: Outcome, rewrites: Map<Text, Value> }
@@ -152,24 +130,6 @@ pub proof fn flows_agree_with_runs(
   }
 }
 
-fn Schema.region(self, within: [Test], exceptions: [List<Test>]) -> regions.Region? {
-  claim succeeds == is_valid_selection(@declared, within, exceptions)
-  claim every input: SpecInput {
-    if succeeds and is_input(@declared, input) {
-      (result is some(region) and region.includes(@codes_of(input)))
-        == is_selected(within, exceptions, input)
-    }
-  }
-
-  claim every codes: List<Int> {
-    if succeeds and result is some(region) and region.includes(codes) { @can_decode(codes) }
-  }
-
-  var bounds = @everything()
-  bounds.narrow(@pattern(within))
-  regions.Region.of(bounds, exceptions.map(tests => @pattern(tests)))
-}
-
 // The name of every ending that a row has, whether or not any input reaches it.
 pub fn Report.endings(self) -> [Text] {
   claim every name: Text { result.has(name) == has_ending(@declared_tables, name) }
@@ -277,20 +237,6 @@ spec fn is_part_of(part: Flow, whole: Flow) -> Bool {
     and every input: SpecInput {
       if part.inputs.includes(input) { whole.inputs.includes(input) }
     }
-}
-
-pub fn Region.has(self, input: Input) -> Bool fails Problem {
-  claim succeeds == is_input(@declared_fields(), SpecMap.of(input))
-  claim if succeeds { result == @includes(SpecMap.of(input)) }
-
-  @members.has(@schema.encode(input))
-}
-
-// The region's least input, comparing fields and choices in the order that they were declared.
-pub fn Region.example(self) -> Input {
-  claim @includes(SpecMap.of(result))
-
-  @schema.decode(@members.example)
 }
 
 fn Network.named_course(self, start: ProofOnly<Text>, flow: flows.Flow) -> Course {

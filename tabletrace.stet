@@ -11,18 +11,18 @@ must terminate
 must not panic
 
 part comparisons
-part descriptions
 part fields
 part meanings
 part networks
 part pairs
+part printing
 part problems
 part proofs/agreement
 part proofs/differences
 part proofs/widening
+part regions
 part reports
 part rules
-part usual
 part versions
 
 import ./core/examples { Usual }

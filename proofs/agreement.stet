@@ -1,4 +1,5 @@
-// Proves that following the numbered rules of core/ is the same as following the caller's tables.
+// Proves that following the numbered rules of core/ is the same as following the caller's tables,
+// and that an example is as near in numbers as it is in the caller's values.
 
 part of tabletrace
 
@@ -157,5 +158,30 @@ proof fn route_has_names(network: Network, first: State, route: routes.Route) {
 
   prove every at, hop in route.path { hop.table < network.tables.list.size } by {
     state_has_names(network, first, at)
+  }
+}
+
+// A rival that wins by names and values also wins by the numbers that stand for them.
+proof fn contests_agree(schema: Schema, contest: Contest, at: Int) {
+  require contest.fields == schema.declared
+    and are_valid_usual_values(schema.declared, contest.usual)
+  require is_input(schema.declared, contest.example) and is_input(schema.declared, contest.rival)
+
+  spec usual = schema.columns.map(column => column.usual_code(contest.usual))
+  spec example = schema.codes_of(contest.example)
+  spec rival = schema.codes_of(contest.rival)
+  claim if contest.rival_gains(at) { examples.meets_more(rival, example, usual, at) }
+  claim if contest.rival_is_nearer(at) {
+    examples.meets_as_many(rival, example, usual, usual.size)
+      and examples.comes_nearer(rival, example, usual, at)
+  }
+
+  prove every field, column in schema.columns {
+    usual[field].is_met_by(example[field])
+      == has_usual(contest.example, contest.usual, column.field)
+  }
+
+  prove every field, column in schema.columns {
+    usual[field].is_met_by(rival[field]) == has_usual(contest.rival, contest.usual, column.field)
   }
 }

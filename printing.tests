@@ -1,10 +1,5 @@
-import ./parcels { depot, parcel_fields }
+import ./parcels { depot }
 import ./post { post, with_eu, with_held, with_stamp }
-
-fn only_region(within: [Test], exceptions: [List<Test>]) -> Region {
-  network = Network(parcel_fields(), [Table { name: "empty", rows: [] }])
-  network.trace("empty", within, exceptions).flows[0].inputs
-}
 
 test "a flow reads as its inputs, its path and its outcome" {
   expect depot().trace("intake", within: [at_most("grams", 50)]).flows.map(flow => "{flow}") == [
@@ -19,39 +14,6 @@ test "a loop can still be printed after its caller has shortened the path" {
   flow = depot().trace("intake", within: [at_most("grams", 49)]).loops()[0]
   expect "{Flow { ..flow, path: flow.path[..1] }}"
     == "grams is 1..=49 and zone is eu: intake[2] -> back to hop 2"
-}
-
-test "a region is described by the shorter list" {
-  (test, text) = each(
-    (at_least("grams", 0), "any input"),
-    (among("grams", [3, 4, 9]), "grams is in \{3..=4, 9}"),
-    (among("grams", [3, 9]).negated(), "grams is not in \{3, 9}"),
-    (one_of("zone", ["world", "home"]), "zone is not eu"),
-  )
-
-  expect "{only_region([test], [])}" == text
-}
-
-test "exceptions are given as tests, and as text" {
-  light_home: List<Test> = [between("grams", 1, 9), one_of("zone", ["home"])]
-  heavy_eu: List<Test> = [between("grams", 70, 80), one_of("zone", ["eu"])]
-  region = only_region([at_most("grams", 90)], [light_home, heavy_eu])
-  expect region.within() == [between("grams", 1, 90)]
-  expect region.exceptions() == [light_home, heavy_eu]
-  expect "{region}"
-    == "grams is 1..=90, except (grams is 1..=9 and zone is home) or (grams is 70..=80 and zone is eu)"
-}
-
-test "a region's tests keep to the values that it may name, and still shut out the others" {
-  known: List<Test> = [at_most("grams", 90), one_of("zone", ["home", "world"])]
-  region = only_region(known, [[between("grams", 1, 9), one_of("zone", ["world"]).negated()]])
-  expect "{region}"
-    == "grams is 1..=90 and zone is not eu, except (grams is 1..=9 and zone is not world)"
-
-  var nameable = region.schema.everything()
-  nameable.narrow(region.schema.pattern(known))
-  expect "{Region { ..region, nameable: Frozen.of(nameable) }}"
-    == "grams is 1..=90 and zone is in \{home, world}, except (grams is 1..=9 and zone is home)"
 }
 
 fn lines_for(newer: Network) -> List<Text> {

@@ -1,6 +1,98 @@
-// Describes regions in the caller's own terms: as tests for a program, and as text for a person.
+// A set of the caller's inputs, and all that can be asked of one: whether it has an input, an
+// example, and the tests that select it.
 
 part of tabletrace
+
+// A set of inputs, as they were before any table rewrote them. It's never empty.
+pub type Region {
+  schema: Frozen<Schema>,
+  members: regions.Region,
+
+  // The values that its tests may name. A change's schema has the values of two versions, and a
+  // trace of one would refuse a choice that only the other has.
+  nameable: Frozen<Bounds>,
+}
+  claim @members.bounds.sides.size == @schema.columns.size
+  claim every codes: List<Int> {
+    if @members.includes(codes) { @schema.can_decode(codes) and @nameable.includes(codes) }
+  }
+
+  claim @schema.encloses(@nameable.value)
+
+pub spec fn Region.declared_fields(self) -> [Field] { @schema.declared }
+
+pub spec fn Region.includes(self, input: SpecInput) -> Bool {
+  is_input(@declared_fields(), input) and @members.includes(@schema.codes_of(input))
+}
+
+pub fn Region.has(self, input: Input) -> Bool fails Problem {
+  claim succeeds == is_input(@declared_fields(), SpecMap.of(input))
+  claim if succeeds { result == @includes(SpecMap.of(input)) }
+
+  @members.has(@schema.encode(input))
+}
+
+// The region's least input, comparing fields and choices in the order that they were declared.
+pub fn Region.example(self) -> Input {
+  claim @includes(SpecMap.of(result))
+
+  @schema.decode(@members.example)
+}
+
+// The region's input that's most like the usual values, which may be for any of the fields.
+//
+// First each field gets its usual value if it can. Then each number that couldn't gets the nearest
+// value, or the lower of two. Last, the other fields are made as low as they can be. Each step goes
+// through the fields in their declared order, and never changes one that's been settled.
+pub fn Region.example_near(self, usual: Map<Text, Value>) -> Input fails Problem {
+  spec fields = @declared_fields()
+  claim succeeds == are_valid_usual_values(fields, usual)
+  claim if succeeds { @includes(SpecMap.of(result)) }
+  claim if succeeds and usual.is_empty() { result == @example() }
+  claim terminates
+  claim never panics
+
+  // If the region has an input with all the usual values, the example has them all.
+  claim every rival: SpecInput {
+    if succeeds and @includes(rival) and has_all_usual(rival, usual) {
+      has_all_usual(SpecMap.of(result), usual)
+    }
+  }
+
+  // None of the region's inputs is more like the usual values.
+  claim every rival: SpecInput, at: Int {
+    if succeeds and @includes(rival) {
+      contest = Contest { fields, usual, example: SpecMap.of(result), rival }
+      not contest.rival_gains(at) and not contest.rival_is_nearer(at)
+    }
+  } by {
+    contests_agree(@schema.value, Contest { fields, usual, example: SpecMap.of(result), rival }, at)
+  }
+
+  @schema.decode(examples.example_near(@members, @schema.encode_usual(usual)))
+}
+
+spec fn Column.usual_code(self, usual: Map<Text, Value>) -> Usual {
+  value = usual.get(@field) else return :unset
+  if value is :name(_) { :choice(@code_of(value)) } else { :number(@code_of(value)) }
+}
+
+fn Schema.encode_usual(self, usual: Map<Text, Value>) -> List<Usual> {
+  claim succeeds == are_valid_usual_values(@declared, usual)
+  claim if succeeds { result == @columns.map(column => column.usual_code(usual)) }
+
+  for field, _ in usual { _ = @position(field) }
+  @columns.map(column => column.encode_usual(usual))
+}
+
+fn Column.encode_usual(self, usual: Map<Text, Value>) -> Usual {
+  claim succeeds == if usual.get(@field) is some(value) { @declared.includes(value) }
+  claim if succeeds { result == @usual_code(usual) }
+
+  value = usual.get(@field) else return :unset
+  code = @encode(value)
+  if @is_choice() { :choice(code) } else { :number(code) }
+}
 
 // These fields have the region's names and no other values, and have every value that it may name.
 pub spec fn Region.suits(self, fields: [Field]) -> Bool {
@@ -167,69 +259,21 @@ fn Column.item_count(self, codes: Spans) -> i128 {
   codes.spans.sum(span => i128(span.high) - span.low + 1)
 }
 
-fn range_text(range: Range) -> Text {
-  if range.low == range.high { "{range.low}" } else { "{range.low}..={range.high}" }
-}
-
-fn tests_text(tests: [Test]) -> Text {
-  if tests.is_empty() { "any input" } else { tests.map(test => "{test}").join(" and ") }
-}
-
-Test is Shown {
-  fn text(self) -> Text {
-    items = match @values {
-      :numbers(ranges) => ranges.map(range_text)
-      :names(names) => names
-    }
-
-    verb = if @is_negated { "is not" } else { "is" }
-    if items is [item] {
-      "{@field} {verb} {item}"
-    } else {
-      "{@field} {verb} in \{{items.join(", ")}}"
+// The inputs that a starting set's tests select, or none if there aren't any.
+fn Schema.region(self, within: [Test], exceptions: [List<Test>]) -> regions.Region? {
+  claim succeeds == is_valid_selection(@declared, within, exceptions)
+  claim every input: SpecInput {
+    if succeeds and is_input(@declared, input) {
+      (result is some(region) and region.includes(@codes_of(input)))
+        == is_selected(within, exceptions, input)
     }
   }
-}
 
-Region is Shown {
-  fn text(self) -> Text {
-    within = tests_text(@within())
-    exceptions = @exceptions().map(tests => "({tests_text(tests)})")
-    if exceptions.is_empty() { within } else { "{within}, except {exceptions.join(" or ")}" }
-  }
-}
-
-fn journey_text(path: [Hop], outcome: Outcome) -> Text {
-  ending = match outcome {
-    :finished(name) => " -> {name}"
-    :unmatched => ", where no row matches"
-    :looped(at) if at < path.size => " -> back to {path[at]}"
-    // A path is public, so a caller may have shortened it.
-    :looped(at) => " -> back to hop {at}"
+  claim every codes: List<Int> {
+    if succeeds and result is some(region) and region.includes(codes) { @can_decode(codes) }
   }
 
-  "{path.map(hop => "{hop}").join(" -> ")}{ending}"
-}
-
-fn rewrites_text(rewrites: Map<Text, Value>) -> Text {
-  if rewrites.is_empty() { return "nothing" }
-  rewrites.map((field, value) => "{field} to {value}").join(" and ")
-}
-
-Flow is Shown {
-  fn text(self) -> Text { "{@inputs}: {journey_text(@path, @outcome)}" }
-}
-
-fn Change.course_text(self, course: Course) -> Text {
-  journey = journey_text(course.path, course.outcome)
-  if @kinds.has(:fields) { "{journey}, setting {rewrites_text(course.rewrites)}" } else { journey }
-}
-
-Change is Shown {
-  fn text(self) -> Text {
-    var line = "{@inputs}: {@kinds.map(kind => kind.name).join(" and ")}"
-    if @before is some(course) { line.add("; was {@course_text(course)}") }
-    if @after is some(course) { line.add("; now {@course_text(course)}") }
-    line
-  }
+  var bounds = @everything()
+  bounds.narrow(@pattern(within))
+  regions.Region.of(bounds, exceptions.map(tests => @pattern(tests)))
 }
