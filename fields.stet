@@ -360,12 +360,3 @@ fn Schema.everything(self) -> Bounds {
 
   Bounds { sides: @columns.map(column => column.domain) }
 }
-
-Value is Shown {
-  fn text(self) -> Text {
-    match self {
-      :number(n) => "{n}"
-      :name(name) => name
-    }
-  }
-}

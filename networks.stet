@@ -121,37 +121,3 @@ pub proof fn loop_is_endless(network: Network, first: Visit, path: [Hop], at: Si
   routes.loop_repeats(network.book, state, at, path.size, hops)
   visits_agree(network, first, hops)
 }
-
-spec fn Network.is_named(self, route: routes.Route, path: [Hop], outcome: Outcome) -> Bool {
-  path.size == route.path.size
-    and (every at, hop in route.path {
-      @tables.list.get(hop.table) == path[at].table and hop.row == path[at].row
-    })
-    and match route.outcome {
-      :finished(ending) => outcome is :finished(name) and @endings.list.get(ending) == name
-      :unmatched => outcome is :unmatched
-      :looped(at) => outcome == :looped(at)
-    }
-}
-
-fn Network.named_path(self, path: [routes.Hop]) -> List<Hop> {
-  proved require every hop in path { hop.table < @tables.list.size }
-
-  path.map(hop => Hop { table: @tables.list[hop.table], row: hop.row })
-}
-
-fn Network.named_outcome(self, outcome: routes.Outcome) -> Outcome {
-  proved require if outcome is :finished(ending) { ending < @endings.list.size }
-
-  match outcome {
-    :finished(ending) => :finished(@endings.list[ending])
-    :unmatched => :unmatched
-    :looped(at) => :looped(at)
-  }
-}
-
-Hop is Shown {
-  fn text(self) -> Text {
-    if @row is some(row) { "{@table}[{row}]" } else { @table }
-  }
-}

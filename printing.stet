@@ -1,6 +1,15 @@
-// Prints tests, regions, flows and changes as text for a person.
+// Prints values, tests, regions, flows and changes as text for a person.
 
 part of tabletrace
+
+Value is Shown {
+  fn text(self) -> Text {
+    match self {
+      :number(n) => "{n}"
+      :name(name) => name
+    }
+  }
+}
 
 fn range_text(range: Range) -> Text {
   if range.low == range.high { "{range.low}" } else { "{range.low}..={range.high}" }
@@ -31,6 +40,12 @@ Region is Shown {
     within = tests_text(@within())
     exceptions = @exceptions().map(tests => "({tests_text(tests)})")
     if exceptions.is_empty() { within } else { "{within}, except {exceptions.join(" or ")}" }
+  }
+}
+
+Hop is Shown {
+  fn text(self) -> Text {
+    if @row is some(row) { "{@table}[{row}]" } else { @table }
   }
 }
 

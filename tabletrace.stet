@@ -11,6 +11,7 @@ must terminate
 must not panic
 
 part comparisons
+part courses
 part fields
 part meanings
 part networks
