@@ -24,12 +24,12 @@ pub type Comparison {
 
   // These have the names of both versions.
   schema: Frozen<Schema>,
-  endings: Names,
+  ending_names: Names,
 }
   claim every change in @changes { identical(change.inputs.schema, @schema) }
   claim @old_table_names.are_tables_of(@old_tables) and @new_table_names.are_tables_of(@new_tables)
   claim every name: Text {
-    @endings.list.has(name) == (has_ending(@old_tables, name) or has_ending(@new_tables, name))
+    @ending_names.list.has(name) == (has_ending(@old_tables, name) or has_ending(@new_tables, name))
   }
 
 pub spec fn Comparison.merged_fields(self) -> [Field] { @schema.declared }
@@ -141,10 +141,10 @@ pub fn Network.compare(
     changes,
     old_tables: proof_only(@declared_tables),
     new_tables: proof_only(newer.declared_tables),
-    old_table_names: @tables,
-    new_table_names: newer.tables,
+    old_table_names: @table_names,
+    new_table_names: newer.table_names,
     schema,
-    endings: Names.of(@endings.list + newer.endings.list),
+    ending_names: Names.of(@ending_names.list + newer.ending_names.list),
   }
 }
 
@@ -197,7 +197,7 @@ pub fn Comparison.newly_bypassing(
     fail Problem.new_table(table)
   }
 
-  for ending in excused { _ = ending_position(@endings, ending) }
+  for ending in excused { _ = ending_position(@ending_names, ending) }
   required = @schema.pattern(within)
   var found = List<Change>()
   for at, change in @changes {

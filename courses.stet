@@ -22,7 +22,7 @@ pub spec fn Visit.has_course(self, fields: [Field], tables: [Table], course: Cou
 }
 
 fn Network.named_course(self, start: ProofOnly<Text>, flow: flows.Flow) -> Course {
-  proved require @tables.positions.get(start) is some(first) and every codes: List<Int> {
+  proved require @table_names.positions.get(start) is some(first) and every codes: List<Int> {
     if flow.inputs.includes(codes) {
       @schema.can_decode(codes) and flow.describes(@book, first, codes)
     }
@@ -47,7 +47,11 @@ fn Network.named_course(self, start: ProofOnly<Text>, flow: flows.Flow) -> Cours
   proof {
     example = flow.inputs.example
     prove flow.inputs.includes(example)
-    route_has_names(self, State { table: @tables.positions[start], fields: example }, flow.route)
+    route_has_names(
+      self,
+      State { table: @table_names.positions[start], fields: example },
+      flow.route,
+    )
   }
 
   Course {
@@ -60,26 +64,26 @@ fn Network.named_course(self, start: ProofOnly<Text>, flow: flows.Flow) -> Cours
 spec fn Network.is_named(self, route: routes.Route, path: [Hop], outcome: Outcome) -> Bool {
   path.size == route.path.size
     and (every at, hop in route.path {
-      @tables.list.get(hop.table) == path[at].table and hop.row == path[at].row
+      @table_names.list.get(hop.table) == path[at].table and hop.row == path[at].row
     })
     and match route.outcome {
-      :finished(ending) => outcome is :finished(name) and @endings.list.get(ending) == name
+      :finished(ending) => outcome is :finished(name) and @ending_names.list.get(ending) == name
       :unmatched => outcome is :unmatched
       :looped(at) => outcome == :looped(at)
     }
 }
 
 fn Network.named_path(self, path: [routes.Hop]) -> List<Hop> {
-  proved require every hop in path { hop.table < @tables.list.size }
+  proved require every hop in path { hop.table < @table_names.list.size }
 
-  path.map(hop => Hop { table: @tables.list[hop.table], row: hop.row })
+  path.map(hop => Hop { table: @table_names.list[hop.table], row: hop.row })
 }
 
 fn Network.named_outcome(self, outcome: routes.Outcome) -> Outcome {
-  proved require if outcome is :finished(ending) { ending < @endings.list.size }
+  proved require if outcome is :finished(ending) { ending < @ending_names.list.size }
 
   match outcome {
-    :finished(ending) => :finished(@endings.list[ending])
+    :finished(ending) => :finished(@ending_names.list[ending])
     :unmatched => :unmatched
     :looped(at) => :looped(at)
   }
@@ -99,7 +103,7 @@ fn Schema.named_rewrites(self, rewrites: Rewrites) -> Map<Text, Value> {
 
   var named = Map<Text, Value>()
   for field, column in @columns {
-    invariant every name, _ in named { @fields.positions.get(name) is some(at) and at < field }
+    invariant every name, _ in named { @field_names.positions.get(name) is some(at) and at < field }
     invariant every done in 0..field {
       if rewrites.get(done) is some(code) {
         named.get(@columns[done].field) is some(value)

@@ -97,19 +97,14 @@ type Column { field: Text, declared: ProofOnly<Values>, domain: Spans, names: Na
       and every n: Int { @domain.includes(n) == (0 <= n < choices.size) }
   }
 
-type Schema { declared: List<Field>, fields: Names, columns: List<Column> }
+type Schema { declared: List<Field>, field_names: Names, columns: List<Column> }
   claim are_valid_fields(@declared)
-  claim @fields.list.size == @columns.size and @declared.size == @columns.size
+  claim @field_names.list.size == @columns.size and @declared.size == @columns.size
   claim every at, column in @columns {
-    column.field == @fields.list[at]
+    column.field == @field_names.list[at]
       and column.field == @declared[at].name
       and column.declared == @declared[at].values
   }
-
-// Names, numbered in the order that they were added.
-type Names { list: List<Text> = [], positions: Map<Text, Size> = Map() }
-  claim every at, name in @list { @positions.get(name) == at }
-  claim every name, at in @positions { at < @list.size and @list[at] == name }
 
 spec fn Column.code_of(self, value: Value) -> Int {
   match value {
@@ -167,26 +162,6 @@ spec fn Schema.is_pattern_for(self, tests: [Test], pattern: Pattern) -> Bool {
       pattern.includes(@codes_of(input)) == passes_all(tests, input)
     }
   }
-}
-
-// Returns false if the name was there already.
-fn Names.add(edit self, name: Str) -> Bool {
-  claim result == not (old @list).has(name)
-  claim @list == if result { old @list + [name] } else { old @list }
-
-  if @positions.has(name) { return false }
-  @positions[name] = @list.size
-  @list.push(name)
-  true
-}
-
-// Leaves out each name that has come before.
-fn Names.of(list: [Text]) -> Names {
-  claim every name: Text { result.list.has(name) == list.has(name) }
-
-  var names = Names {}
-  for name in list { _ = names.add(name) }
-  names
 }
 
 fn Column.new(field: Field) -> Column {
@@ -276,7 +251,7 @@ fn Schema.new(fields: [Field]) -> Schema {
     if not names.add(field.name) { fail Problem.duplicate_field(field.name) }
   }
 
-  Schema { declared: fields, fields: names, columns: fields.map(field => Column(field)) }
+  Schema { declared: fields, field_names: names, columns: fields.map(field => Column(field)) }
 }
 
 fn Schema.position(self, field: Str) -> Size {
@@ -286,7 +261,7 @@ fn Schema.position(self, field: Str) -> Size {
       and every at, declared in @declared { (declared.name == field) == (at == result) }
   }
 
-  @fields.positions.get(field) else fail Problem.unknown_field(field)
+  @field_names.positions.get(field) else fail Problem.unknown_field(field)
 }
 
 fn Schema.encode(self, input: Input) -> List<Int> {
@@ -305,7 +280,7 @@ fn Schema.decode(self, codes: [Int]) -> Input {
 
   var input = Input()
   for at, column in @columns {
-    invariant every name, _ in input { @fields.positions.has(name) }
+    invariant every name, _ in input { @field_names.positions.has(name) }
     invariant every done in 0..at {
       input.get(@columns[done].field) is some(value)
         and @columns[done].declared.includes(value)

@@ -27,15 +27,16 @@ pub data Journey { path: List<Hop>, outcome: Outcome, fields: Input }
 pub type Network {
   pub readonly declared_tables: List<Table>,
   schema: Frozen<Schema>,
-  tables: Names,
-  endings: Names,
+  table_names: Names,
+  ending_names: Names,
   book: Rulebook,
 }
-  claim @tables.are_tables_of(@declared_tables) and @endings.are_endings_of(@declared_tables)
+  claim @table_names.are_tables_of(@declared_tables)
+    and @ending_names.are_endings_of(@declared_tables)
   claim are_valid_tables(@schema.declared, @declared_tables)
   claim @book.field_count == @schema.columns.size and @book.tables.size == @declared_tables.size
   claim every at, table in @declared_tables {
-    are_rules_for(table.rows, @book.tables[at], @schema.value, @tables, @endings)
+    are_rules_for(table.rows, @book.tables[at], @schema.value, @table_names, @ending_names)
   }
 
 pub spec fn Network.declared_fields(self) -> [Field] { @schema.declared }
@@ -60,13 +61,13 @@ fn Network.of(schema: Frozen<Schema>, tables: [Table]) -> Network {
     identical(result.schema, schema) and result.declared_tables == tables
   }
 
-  names = table_names(tables)
-  endings = ending_names(tables)
-  rules = tables.map(table => rules_of(table, schema.value, names, endings))
+  table_names = Names.of_tables(tables)
+  ending_names = Names.of_endings(tables)
+  rules = tables.map(table => rules_of(table, schema.value, table_names, ending_names))
 
   // allow(slow-guard): it's one more pass over the rules, for each network.
   book = Rulebook { field_count: schema.columns.size, tables: rules }
-  Network { declared_tables: tables, schema, tables: names, endings, book }
+  Network { declared_tables: tables, schema, table_names, ending_names, book }
 }
 
 // Follows one input from the table named `start`.
@@ -80,7 +81,7 @@ pub fn Network.run(self, start: Str, input: Input) -> Journey fails Problem {
       and SpecMap.of(result.fields) == first.after(@declared_tables, result.path.size).fields
   }
 
-  (route, fields) = @book.run(table_position(@tables, start), @schema.encode(input))
+  (route, fields) = @book.run(table_position(@table_names, start), @schema.encode(input))
   proof route_has_names(self, @state_of(first), route)
   proof visits_agree(self, first, route.path.size)
   journey = Journey {

@@ -15,13 +15,14 @@ pub type Report {
   pub readonly flows: List<Flow>,
   pub readonly declared_tables: ProofOnly<List<Table>>,
   schema: Frozen<Schema>,
-  tables: Names,
-  endings: Names,
+  table_names: Names,
+  ending_names: Names,
 }
-  claim @tables.are_tables_of(@declared_tables) and @endings.are_endings_of(@declared_tables)
+  claim @table_names.are_tables_of(@declared_tables)
+    and @ending_names.are_endings_of(@declared_tables)
   claim every flow in @flows { identical(flow.inputs.schema, @schema) }
   claim every flow in @flows {
-    if flow.outcome is :finished(ending) { @endings.list.has(ending) }
+    if flow.outcome is :finished(ending) { @ending_names.list.has(ending) }
   }
 
 pub spec fn Report.declared_fields(self) -> [Field] { @schema.declared }
@@ -60,7 +61,7 @@ pub fn Network.trace(self, start: Str, within: [Test] = [], exceptions: [List<Te
     }
   }
 
-  first = table_position(@tables, start)
+  first = table_position(@table_names, start)
   nameable = Frozen.of(@schema.everything())
   var named = List<Flow>()
   if @schema.region(within, exceptions) is some(region) {
@@ -86,8 +87,8 @@ pub fn Network.trace(self, start: Str, within: [Test] = [], exceptions: [List<Te
     flows: named,
     declared_tables: proof_only(@declared_tables),
     schema: @schema,
-    tables: @tables,
-    endings: @endings,
+    table_names: @table_names,
+    ending_names: @ending_names,
   }
 }
 
@@ -116,7 +117,7 @@ pub fn Report.endings(self) -> [Text] {
   claim every name: Text { result.has(name) == has_ending(@declared_tables, name) }
   claim result.all_distinct(name => name)
 
-  @endings.list
+  @ending_names.list
 }
 
 // Fails if no row has this ending, so that a misspelled one doesn't look unreachable.
@@ -126,7 +127,7 @@ pub fn Report.reaching(self, ending: Str) -> List<Flow> fails Problem {
     result == @flows.filter(flow => flow.outcome == :finished(ending))
   }
 
-  _ = ending_position(@endings, ending)
+  _ = ending_position(@ending_names, ending)
   @flows.filter(flow => flow.outcome is :finished(name) and name == ending)
 }
 
@@ -183,8 +184,8 @@ pub fn Report.bypassing(self, table: Str, within: [Test] = [], excused: [Text] =
     }
   }
 
-  _ = table_position(@tables, table)
-  for ending in excused { _ = ending_position(@endings, ending) }
+  _ = table_position(@table_names, table)
+  for ending in excused { _ = ending_position(@ending_names, ending) }
   required = @schema.pattern(within)
   var found = List<Flow>()
   for at, flow in @flows {

@@ -2,35 +2,33 @@
 
 part of tabletrace
 
-spec fn Names.are_tables_of(self, tables: [Table]) -> Bool {
-  @list.size == tables.size and every at, table in tables { @list[at] == table.name }
-}
-
-spec fn Names.are_endings_of(self, tables: [Table]) -> Bool {
-  opaque
-  every name: Text { @positions.has(name) == has_ending(tables, name) }
-}
-
 spec fn are_rules_for(
   rows: [Row],
   rules: [Rule],
   schema: Schema,
-  tables: Names,
-  endings: Names,
+  table_names: Names,
+  ending_names: Names,
 ) -> Bool {
   opaque
-  rules.size == rows.size
-    and every at, row in rows { is_rule_for(row, rules[at], schema, tables, endings) }
+  rules.size == rows.size and every at, row in rows {
+    is_rule_for(row, rules[at], schema, table_names, ending_names)
+  }
 }
 
 // The rule tests, writes and does just what the row says.
-spec fn is_rule_for(row: Row, rule: Rule, schema: Schema, tables: Names, endings: Names) -> Bool {
+spec fn is_rule_for(
+  row: Row,
+  rule: Rule,
+  schema: Schema,
+  table_names: Names,
+  ending_names: Names,
+) -> Bool {
   schema.is_pattern_for(row.when, rule.when)
     and schema.are_rewrites_for(row, rule.rewrites)
     and schema.can_decode_constants(rule.rewrites)
     and match rule.then {
-      :forward(table) => row.then is :forward(name) and tables.list.get(table) == name
-      :finish(ending) => row.then is :finish(name) and endings.list.get(ending) == name
+      :forward(table) => row.then is :forward(name) and table_names.list.get(table) == name
+      :finish(ending) => row.then is :finish(name) and ending_names.list.get(ending) == name
     }
 }
 
@@ -44,77 +42,43 @@ spec fn Schema.are_rewrites_for(self, row: Row, rewrites: Rewrites) -> Bool {
   }
 }
 
-fn table_names(tables: [Table]) -> Names {
-  claim succeeds == tables.all_distinct(table => table.name)
-  claim if succeeds { result.are_tables_of(tables) }
-
-  var names = Names {}
-  for at, table in tables {
-    invariant names.are_tables_of(tables[..at])
-
-    if not names.add(table.name) { fail Problem.duplicate_table(table.name) }
-  }
-
-  names
-}
-
-fn ending_names(tables: [Table]) -> Names {
-  claim result.are_endings_of(tables)
-
-  var names = Names {}
-  for done, table in tables {
-    for at, row in table.rows {
-      invariant every name: Text {
-        names.list.has(name)
-          == (has_ending(tables[..done], name) or any earlier in table.rows[..at] {
-            earlier.then is :finish(ending) and ending == name
-          })
-      }
-
-      if row.then is :finish(ending) { _ = names.add(ending) }
-    }
-  }
-
-  names
-}
-
 // The row is valid, and its action has been given a number.
-spec fn is_known(row: Row, schema: Schema, tables: Names, endings: Names) -> Bool {
+spec fn is_known(row: Row, schema: Schema, table_names: Names, ending_names: Names) -> Bool {
   are_valid_tests(schema.declared, row.when)
     and are_valid_assignments(schema.declared, row.set)
     and match row.then {
-      :forward(table) => tables.positions.has(table)
-      :finish(ending) => endings.positions.has(ending)
+      :forward(table) => table_names.positions.has(table)
+      :finish(ending) => ending_names.positions.has(ending)
     }
 }
 
-fn rules_of(table: Table, schema: Schema, tables: Names, endings: Names) -> List<Rule> {
-  claim succeeds == every row in table.rows { is_known(row, schema, tables, endings) }
+fn rules_of(table: Table, schema: Schema, table_names: Names, ending_names: Names) -> List<Rule> {
+  claim succeeds == every row in table.rows { is_known(row, schema, table_names, ending_names) }
   claim if succeeds {
-    are_rules_for(table.rows, result, schema, tables, endings)
-      and result.all(rule => routes.fits(rule, schema.columns.size, tables.list.size))
+    are_rules_for(table.rows, result, schema, table_names, ending_names)
+      and result.all(rule => routes.fits(rule, schema.columns.size, table_names.list.size))
   }
 
   List.filled_by(table.rows.size, at => {
-    rule_of(table.rows[at], schema, tables, endings) catch problem {
+    rule_of(table.rows[at], schema, table_names, ending_names) catch problem {
       fail Problem.in_row(table.name, at, problem)
     }
   })
 }
 
-fn rule_of(row: Row, schema: Schema, tables: Names, endings: Names) -> Rule {
-  claim succeeds == is_known(row, schema, tables, endings)
+fn rule_of(row: Row, schema: Schema, table_names: Names, ending_names: Names) -> Rule {
+  claim succeeds == is_known(row, schema, table_names, ending_names)
   claim if succeeds {
-    is_rule_for(row, result, schema, tables, endings)
-      and routes.fits(result, schema.columns.size, tables.list.size)
+    is_rule_for(row, result, schema, table_names, ending_names)
+      and routes.fits(result, schema.columns.size, table_names.list.size)
   }
 
   Rule {
     when: schema.pattern(row.when),
     rewrites: rewrites_of(row, schema),
     then: match row.then {
-      :forward(table) => :forward(table_position(tables, table))
-      :finish(ending) => :finish(ending_position(endings, ending))
+      :forward(table) => :forward(table_position(table_names, table))
+      :finish(ending) => :finish(ending_position(ending_names, ending))
     },
   }
 }
@@ -174,12 +138,4 @@ proof fn assigns_each(fields: [Field], input: SpecInput, row: Row, count: Int) {
   }
 
   if count > 0 { assigns_each(fields, input, row, count - 1) }
-}
-
-fn table_position(tables: Names, name: Str) -> Size {
-  tables.positions.get(name) else fail Problem.unknown_table(name)
-}
-
-fn ending_position(endings: Names, name: Str) -> Size {
-  endings.positions.get(name) else fail Problem.unknown_ending(name)
 }

@@ -14,6 +14,7 @@ part comparisons
 part courses
 part fields
 part meanings
+part names
 part networks
 part pairs
 part printing

@@ -13,7 +13,7 @@ type Version {
   allowed: Pattern,
   values: Frozen<Bounds>,
 }
-  claim @start < @network.tables.list.size and @allowed.fits(@network.schema.columns.size)
+  claim @start < @network.table_names.list.size and @allowed.fits(@network.schema.columns.size)
   claim widens(@network.schema.declared, @own_fields)
   claim @network.schema.are_bounds_for(@own_fields, @values.value)
   claim @network.schema.is_pattern_of(@values.value, @allowed)
@@ -48,13 +48,13 @@ fn Version.new(network: Network, merged: Frozen<Schema>, start: Str) -> Version 
   claim if succeeds {
     identical(result.network.schema, merged)
       and result.network.declared_tables == network.declared_tables
-      and result.network.tables.list[result.start] == start
+      and result.network.table_names.list[result.start] == start
       and result.own_fields == network.declared_fields()
   }
 
   proof tables_stay_valid(merged.declared, network.declared_fields(), network.declared_tables)
   widened = Network.of(merged, network.declared_tables)
-  first = table_position(widened.tables, start)
+  first = table_position(widened.table_names, start)
   values = merged.bounds_for(network.schema.value)
   Version {
     network: widened,
@@ -85,7 +85,7 @@ fn Version.course(self, flow: flows.Flow) -> Course {
     visits_agree(@network, @first_visit(input), result.path.size)
   }
 
-  @network.named_course(proof_only(@network.tables.list[@start]), flow)
+  @network.named_course(proof_only(@network.table_names.list[@start]), flow)
 }
 
 fn Version.region(self, take members: regions.Region) -> Region {
@@ -113,7 +113,7 @@ fn Schema.counterpart(self, field: Field) -> read Field {
       and every declared in @declared { (declared.name == field.name) == (declared == result) }
   }
 
-  @declared[@fields.positions.get(field.name) else fail Problem.unshared_field(field.name)]
+  @declared[@field_names.positions.get(field.name) else fail Problem.unshared_field(field.name)]
 }
 
 fn Field.merged_with(self, newer: Field) -> Field {

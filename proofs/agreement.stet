@@ -5,19 +5,23 @@ part of tabletrace
 
 // The numbers that stand for a visit.
 spec fn Network.state_of(self, visit: Visit) -> State {
-  State { table: @tables.positions.get(visit.table) else 0, fields: @schema.codes_of(visit.fields) }
+  State {
+    table: @table_names.positions.get(visit.table) else 0,
+    fields: @schema.codes_of(visit.fields),
+  }
 }
 
 // The rulebook picks the same row as the tables do, and takes the same action.
 spec fn Network.acts_alike(self, visit: Visit) -> Bool {
   state = @state_of(visit)
   action = visit.action(@declared_tables)
-  @tables.list.get(state.table) == visit.table
+  @table_names.list.get(state.table) == visit.table
     and @book.row_for(state) == visit.first_match(@declared_tables)
     and match @book.action_for(state) {
       none => action is none
       some(:forward(_)) => action is some(:forward(_))
-      some(:finish(ending)) => action is some(:finish(name)) and @endings.list.get(ending) == name
+      some(:finish(ending)) =>
+        action is some(:finish(name)) and @ending_names.list.get(ending) == name
     }
 }
 
@@ -39,7 +43,7 @@ proof fn hop_agrees(network: Network, visit: Visit) {
   rows = tables[state.table].rows
   rules = network.book.tables[state.table]
   prove rows_of(tables, visit.table) == rows
-  prove are_rules_for(rows, rules, network.schema.value, network.tables, network.endings)
+  prove are_rules_for(rows, rules, network.schema.value, network.table_names, network.ending_names)
   prove rules.size == rows.size
   prove every at, row in rows {
     rules[at].when.includes(state.fields) == passes_all(row.when, visit.fields)
@@ -139,24 +143,24 @@ proof fn state_has_names(network: Network, first: State, hops: Int) {
 }
 
 spec fn Network.has_names(self, state: State) -> Bool {
-  0 <= state.table < @tables.list.size and @schema.can_decode(state.fields)
+  0 <= state.table < @table_names.list.size and @schema.can_decode(state.fields)
 }
 
 proof fn step_has_names(network: Network, state: State) {
   require network.has_names(state)
   claim network.has_names(network.book.step(state))
   claim if network.book.action_for(state) is some(:finish(ending)) {
-    ending < network.endings.list.size
+    ending < network.ending_names.list.size
   }
 }
 
 proof fn route_has_names(network: Network, first: State, route: routes.Route) {
   require network.has_names(first), network.book.is_route(first, route)
-  claim every hop in route.path { hop.table < network.tables.list.size }
-  claim if route.outcome is :finished(ending) { ending < network.endings.list.size }
+  claim every hop in route.path { hop.table < network.table_names.list.size }
+  claim if route.outcome is :finished(ending) { ending < network.ending_names.list.size }
   claim network.has_names(network.book.after(first, route.path.size))
 
-  prove every at, hop in route.path { hop.table < network.tables.list.size } by {
+  prove every at, hop in route.path { hop.table < network.table_names.list.size } by {
     state_has_names(network, first, at)
   }
 }

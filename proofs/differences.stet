@@ -33,7 +33,7 @@ spec fn Version.is_flow(self, flow: flows.Flow) -> Bool {
 }
 
 spec fn Version.first_visit(self, input: SpecInput) -> Visit {
-  Visit { table: @network.tables.list[@start], fields: input }
+  Visit { table: @network.table_names.list[@start], fields: input }
 }
 
 // The version allows the input, which takes this course. The rewrites are the course's, in numbers.
@@ -154,7 +154,7 @@ proof fn values_agree(schema: Schema, a: SpecInput, b: SpecInput) {
   }
 
   claim every name: Text {
-    schema.fields.positions.has(name) or a.get(name) == b.get(name)
+    schema.field_names.positions.has(name) or a.get(name) == b.get(name)
   }
 }
 
