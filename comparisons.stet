@@ -193,12 +193,11 @@ pub fn Comparison.newly_bypassing(
   }
 
   if not @old_table_names.positions.has(table) {
-    _ = table_position(@new_table_names, table)
-    fail Problem.new_table(table)
+    is_new = @new_table_names.positions.has(table)
+    fail if is_new { Problem.new_table(table) } else { Problem.unknown_table(table) }
   }
 
-  for ending in excused { _ = ending_position(@ending_names, ending) }
-  required = @schema.pattern(within)
+  requirement = Requirement(@schema.value, @ending_names, table, within, excused)
   var found = List<Change>()
   for at, change in @changes {
     invariant every input: SpecInput {
@@ -209,20 +208,17 @@ pub fn Comparison.newly_bypassing(
       )
     }
 
-    if not bypasses(change.after, table, excused) or bypasses(change.before, table, excused) {
-      continue
+    if bypasses(change.after, requirement) and not bypasses(change.before, requirement) {
+      found.push(Change { ..change, inputs: requirement.part_of(change.inputs) else continue })
     }
-
-    members = change.inputs.members.within(required) else continue
-    found.push(Change { ..change, inputs: Region { ..change.inputs, members } })
   }
 
   found
 }
 
 // An input bypasses nothing in a version that doesn't allow it.
-fn bypasses(course: Course?, table: Str, excused: [Text]) -> Bool {
-  course is some(taken) and misses_table(taken.path, taken.outcome, table, excused)
+fn bypasses(course: Course?, requirement: Requirement) -> Bool {
+  course is some(taken) and requirement.is_missed_by(taken.path, taken.outcome)
 }
 
 spec fn is_new_bypass(change: Change, table: Str, excused: [Text]) -> Bool {

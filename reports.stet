@@ -185,8 +185,7 @@ pub fn Report.bypassing(self, table: Str, within: [Test] = [], excused: [Text] =
   }
 
   _ = table_position(@table_names, table)
-  for ending in excused { _ = ending_position(@ending_names, ending) }
-  required = @schema.pattern(within)
+  requirement = Requirement(@schema.value, @ending_names, table, within, excused)
   var found = List<Flow>()
   for at, flow in @flows {
     invariant every input: SpecInput {
@@ -197,18 +196,12 @@ pub fn Report.bypassing(self, table: Str, within: [Test] = [], excused: [Text] =
       )
     }
 
-    if not misses_table(flow.path, flow.outcome, table, excused) { continue }
-    members = flow.inputs.members.within(required) else continue
-    found.push(Flow { ..flow, inputs: Region { ..flow.inputs, members } })
+    if requirement.is_missed_by(flow.path, flow.outcome) {
+      found.push(Flow { ..flow, inputs: requirement.part_of(flow.inputs) else continue })
+    }
   }
 
   found
-}
-
-// Whether a journey never enters the table, and has no excuse.
-fn misses_table(path: [Hop], outcome: Outcome, table: Str, excused: [Text]) -> Bool {
-  if path.any(hop => hop.table == table) { return false }
-  not (outcome is :finished(ending) and excused.has(ending))
 }
 
 spec fn is_part_of(part: Flow, whole: Flow) -> Bool {

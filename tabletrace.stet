@@ -24,6 +24,7 @@ part proofs/differences
 part proofs/widening
 part regions
 part reports
+part requirements
 part rules
 part versions
 
