@@ -132,7 +132,7 @@ pub fn Network.compare(
   }
 
   changes = if schema.region(within, exceptions) is some(region) {
-    pair.changes(region)
+    pair.find_changes(region)
   } else {
     []
   }

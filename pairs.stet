@@ -51,7 +51,7 @@ fn Pair.new(take older: Version, take newer: Version, ignored: [Text]) -> Pair {
   }
 }
 
-fn Pair.changes(self, inputs: regions.Region) -> List<Change> {
+fn Pair.find_changes(self, inputs: regions.Region) -> List<Change> {
   proved require every codes: List<Int> {
     if inputs.includes(codes) { @schema().can_decode(codes) }
   }
@@ -60,7 +60,7 @@ fn Pair.changes(self, inputs: regions.Region) -> List<Change> {
 
   prove inputs.includes(inputs.example)
   var changes = List<Change>()
-  if inputs.within(@older.allowed) is some(known) { changes = @changes_to(known) }
+  if inputs.within(@older.allowed) is some(known) { changes = @compare_old_inputs(known) }
   if inputs.within(@newer.allowed) is some(allowed)
       and allowed.without(@older.allowed) is some(added) {
     changes.append(@additions(added))
@@ -82,7 +82,7 @@ fn Pair.changes(self, inputs: regions.Region) -> List<Change> {
 }
 
 // The changes to inputs that the old version allows.
-fn Pair.changes_to(self, take inputs: regions.Region) -> List<Change> {
+fn Pair.compare_old_inputs(self, take inputs: regions.Region) -> List<Change> {
   proved require @older.allows(inputs)
   claim @are_changes_of(old inputs, result)
 
@@ -91,42 +91,27 @@ fn Pair.changes_to(self, take inputs: regions.Region) -> List<Change> {
   for at, flow in found {
     invariant @are_changes_among(found[..at], changes)
 
-    changes.append(@changes_of(flow, edit hiders))
+    changes.append(@compare_old_flow(flow, edit hiders))
   }
 
   changes
 }
 
+// Each of the new version's flows is a change, if the old version refuses these inputs.
 fn Pair.additions(self, take inputs: regions.Region) -> List<Change> {
   proved require @newer.allows(inputs) and @older.refuses(inputs)
   claim @are_changes_of(old inputs, result)
 
-  var changes = List<Change>(), hiders = Hiders()
+  var hiders = Hiders()
   found = @newer.trace(inputs, edit hiders)
-  for at, flow in found {
-    invariant @are_changes_among(found[..at], changes)
-
-    changes.push(@addition(flow))
-  }
-
+  changes = found.map(flow => @addition(flow))
+  proof each_flow_is_a_change(self, found, changes)
   changes
-}
-
-fn Pair.addition(self, flow: flows.Flow) -> Change {
-  proved require @newer.is_flow(flow) and @older.refuses(flow.inputs)
-  claim @is_whole_change(flow.inputs, result) by { addition_is_whole(self, result, flow.rewrites) }
-
-  Change {
-    inputs: @newer.region(flow.inputs),
-    kinds: [:added],
-    before: none,
-    after: @newer.course(flow),
-  }
 }
 
 // Traces one of the old version's flows through the new version, so that it only meets the new
 // paths that its own inputs take.
-fn Pair.changes_of(self, flow: flows.Flow, edit hiders: Hiders) -> List<Change> {
+fn Pair.compare_old_flow(self, flow: flows.Flow, edit hiders: Hiders) -> List<Change> {
   proved require @older.is_flow(flow)
   claim @are_changes_of(flow.inputs, result)
 
@@ -138,21 +123,19 @@ fn Pair.changes_of(self, flow: flows.Flow, edit hiders: Hiders) -> List<Change> 
     for at, later in found {
       invariant @are_changes_among(found[..at], changes)
 
-      changes.append(@changes_between(before, flow.rewrites, later))
+      changes.append(@compare_courses(before, flow.rewrites, later))
     }
   }
 
   if flow.inputs.without(@newer.allowed) is some(removed) {
-    change = Change { inputs: @older.region(removed), kinds: [:removed], before, after: none }
-    proof removal_is_whole(self, change, flow.rewrites)
-    changes.push(change)
+    changes.push(@removal(removed, before, flow.rewrites))
   }
 
   changes
 }
 
 // The changes among the inputs of a new flow, which all had the same course and rewrites before.
-fn Pair.changes_between(
+fn Pair.compare_courses(
   self,
   before: Course,
   rewrites: Rewrites,
@@ -185,11 +168,11 @@ fn Pair.changes_between(
 
   var changes = List<Change>()
   if differing is some(members) {
-    changes.push(@change(members, kinds + [:fields], before, after))
+    changes.push(@alteration(members, kinds + [:fields], before, after))
   }
 
   if alike is some(members) and not kinds.is_empty() {
-    changes.push(@change(members, kinds, before, after))
+    changes.push(@alteration(members, kinds, before, after))
   }
 
   changes
@@ -218,7 +201,30 @@ fn Pair.split_by_fields(
   (inputs.without(pattern), inputs.within(pattern))
 }
 
-fn Pair.change(
+// The next three each make one change: for inputs that only the new version allows, that only the
+// old one does, and that both do.
+
+fn Pair.addition(self, flow: flows.Flow) -> Change {
+  proved require @newer.is_flow(flow) and @older.refuses(flow.inputs)
+  claim @is_whole_change(flow.inputs, result) by { addition_is_whole(self, result, flow.rewrites) }
+
+  Change {
+    inputs: @newer.region(flow.inputs),
+    kinds: [:added],
+    before: none,
+    after: @newer.course(flow),
+  }
+}
+
+fn Pair.removal(self, take members: regions.Region, before: Course, rewrites: Rewrites) -> Change {
+  proved require @older.allows(members) and @newer.refuses(members)
+  proved require @older.all_take(members, before, rewrites)
+  claim @is_whole_change(old members, result) by { removal_is_whole(self, result, rewrites) }
+
+  Change { inputs: @older.region(members), kinds: [:removed], before, after: none }
+}
+
+fn Pair.alteration(
   self,
   take members: regions.Region,
   kinds: [Difference],

@@ -6,8 +6,19 @@ part of tabletrace
 // written to each field, and the other fields end as they began.
 pub data Flow { inputs: Region, path: List<Hop>, outcome: Outcome, rewrites: Map<Text, Value> }
 
+// A flow is a course with its inputs. Callers read a flow's fields directly, so it can't hold a
+// Course, and these two are the only conversions.
+fn Flow.of(take inputs: Region, take course: Course) -> Flow {
+  Course { path, outcome, rewrites } = take course
+  Flow { inputs, path, outcome, rewrites }
+}
+
+spec fn Flow.course(self) -> Course {
+  Course { path: @path, outcome: @outcome, rewrites: @rewrites }
+}
+
 pub spec fn Flow.describes(self, tables: [Table], first: Visit) -> Bool {
-  Course { path: @path, outcome: @outcome, rewrites: @rewrites }.describes(tables, first)
+  @course().describes(tables, first)
 }
 
 // Each input of the starting set is in exactly one of the flows.
@@ -77,9 +88,9 @@ pub fn Network.trace(self, start: Str, within: [Test] = [], exceptions: [List<Te
           }
       }
 
-      Course { path, outcome, rewrites } = @named_course(proof_only(start), flow)
+      course = @named_course(proof_only(start), flow)
       inputs = Region { schema: @schema, members: flow.inputs, nameable }
-      named.push(Flow { inputs, path, outcome, rewrites })
+      named.push(Flow.of(inputs, course))
     }
   }
 

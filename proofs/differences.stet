@@ -212,6 +212,12 @@ proof fn ends_agree(
   values_agree(schema, SpecMap.of(was), SpecMap.of(now))
 }
 
+proof fn each_flow_is_a_change(pair: Pair, found: [flows.Flow], changes: [Change]) {
+  require found.size == changes.size
+  require every at, flow in found { pair.is_whole_change(flow.inputs, changes[at]) }
+  claim pair.are_changes_among(found, changes)
+}
+
 proof fn addition_is_whole(pair: Pair, change: Change, rewrites: Rewrites) {
   spec members = change.inputs.members
 
