@@ -1,142 +1,14 @@
-// Compares random edits of random networks with a model that runs each input in both versions. The
-// model is written from the ticket, works on names, and calls nothing of the package's.
-import random { Rng }
-import tabletrace {
-  Change, Comparison, Course, Difference, Field, Input, Journey, Network, Row, Table, Test, Values,
-}
+// Compares the comparisons of random edits with the model, which runs each input in both versions.
+import random
+import tabletrace { Change, Comparison, Course, Difference, Input, Journey, Network }
+import ./generators { ending_names, pick, some_tests, some_versions }
 import ./model {
-  Sample, all_inputs, choice_names, ending_names, is_in, model_journey, passes_all, pick,
-  place_in_order, some_ranges, some_row, some_sample, some_tests, table_names, values_of,
+  all_inputs, fields_of_both, is_in, journey_in, model_bypasses, model_kinds, passes_all,
+  place_in_order,
 }
 
 // A version has no journey for an input that it doesn't allow.
 data Fate { input: Input, before: Journey?, after: Journey?, kinds: List<Difference> }
-
-fn allows(fields: [Field], input: Input) -> Bool {
-  fields.all(field => values_of(field).has(input[field.name]))
-}
-
-fn journey_in(version: Sample, input: Input) -> Journey? {
-  if allows(version.fields, input) {
-    model_journey(version.tables, version.start, input)
-  } else {
-    none
-  }
-}
-
-fn ending_of(journey: Journey) -> Text {
-  match journey.outcome {
-    :finished(ending) => "finished {ending}"
-    :looped(_) => "looped"
-    :unmatched => "unmatched"
-  }
-}
-
-fn model_kinds(was: Journey?, now: Journey?, ignored: [Text]) -> List<Difference> {
-  before = was else return if now is none { [] } else { [:added] }
-  after = now else return [:removed]
-  var kinds = List<Difference>()
-  if ending_of(before) != ending_of(after) { kinds.push(:outcome) }
-  if before.path.map(hop => hop.table) != after.path.map(hop => hop.table) { kinds.push(:route) }
-  if before.outcome is :finished(_)
-      and after.outcome is :finished(_)
-      and before.fields.any(
-        (name, value) => after.fields[name] != value and not ignored.has(name)
-      ) {
-    kinds.push(:fields)
-  }
-
-  kinds
-}
-
-fn model_bypasses(taken: Journey?, table: Str, excused: [Text]) -> Bool {
-  journey = taken else return false
-  journey.path.all(hop => hop.table != table)
-    and excused.all(ending => journey.outcome != :finished(ending))
-}
-
-// The values of both versions, in the order that README.md gives for the least example.
-pub fn fields_of_both(older: Sample, newer: Sample) -> List<Field> {
-  older.fields.map(field => {
-    other = newer.fields.first_where(other => other.name == field.name) else panic("both have it")
-    values: Values = match (field.values, other.values) {
-      (:names(names), :names(more)) => :names(names + more.filter(name => not names.has(name)))
-      (:numbers(ranges), :numbers(more)) => :numbers(ranges + more)
-      else => panic("a field keeps its kind")
-    }
-
-    Field { name: field.name, values }
-  })
-}
-
-// The new values may be more, fewer, in another order or entirely different.
-fn edited_field(edit rng: Rng, field: Field) -> Field {
-  if rng.chance(0.6) { return field }
-  values: Values = match pick(edit rng, values_of(field)) {
-    :number(near) => some_ranges(edit rng, near)
-    :name(_) => :names(rng.sample(choice_names, 1 + rng.below(4)))
-  }
-
-  Field { name: field.name, values }
-}
-
-// Drops what the new fields and tables no longer have.
-fn mended(take row: Row, fields: [Field], tables: [Text]) -> Row {
-  var kept = row
-  for field in fields {
-    kept.set.retain(((name, value)) => name != field.name or values_of(field).has(value))
-    for edit test in kept.when {
-      if test.field == field.name and test.values is :names(names) {
-        test.values = :names(names.filter(name => values_of(field).has(:name(name))))
-      }
-    }
-  }
-
-  if kept.then is :forward(next) and not tables.has(next) { kept.then = :finish("kept") }
-  kept
-}
-
-fn edited(edit rng: Rng, older: Sample) -> Sample {
-  var fields = older.fields.map(field => edited_field(edit rng, field))
-  rng.shuffle(edit fields)
-  var names = table_names.filter(name => name == older.start or rng.chance(0.85))
-  rng.shuffle(edit names)
-  tables = names.map(name => {
-    var rows = List<Row>()
-    for row in (older.tables.first_where(table => table.name == name)?.rows else []) {
-      other = some_row(edit rng, fields, names)
-      kept = mended(row, fields, names)
-      match rng.below(12) {
-        0 => {}
-        1 => rows.extend([other, kept])
-        2 => rows.push(Row { ..kept, then: other.then })
-        3 | 4 => rows.push(Row { ..other, when: kept.when })
-        5 | 6 => rows.push(Row { ..kept, set: other.set })
-        else => rows.push(kept)
-      }
-    }
-
-    if rng.chance(0.5) { rows.push(some_row(edit rng, fields, names)) }
-    Table { name, rows }
-  })
-
-  Sample { fields, tables, start: older.start }
-}
-
-// Fields are only compared if both versions finish, so many of these samples finish more often.
-pub fn some_versions(edit rng: Rng) -> (Sample, Sample) {
-  var older = some_sample(edit rng)
-  share = pick(edit rng, [0.0, 0.5, 0.8])
-  for edit table in older.tables {
-    for edit row in table.rows {
-      if rng.chance(share) { row.then = :finish(pick(edit rng, ending_names)) }
-    }
-
-    if rng.chance(share) { table.rows.push(Row { then: :finish("kept") }) }
-  }
-
-  (older, edited(edit rng, older))
-}
 
 fn journey_of(taken: Course?, input: Input) -> Journey? {
   course = try taken

@@ -1,41 +1,10 @@
-// Compares examples that have usual values with a model that sifts a list of the region's inputs.
-// The model is written from the ticket, and from NOTES.md for values that clash.
+// Compares examples that have usual values with the model.
 import random { Rng }
-import tabletrace { Field, Input, Network, Region, Table, Test, Value, between, one_of }
-import ./edits { fields_of_both, some_versions }
-import ./model { all_inputs, pick, some_tests, values_of }
-
-// The members are in order, with the least first.
-fn model_example(fields: [Field], members: [Input], usual: Input) -> Input {
-  var left = copy members
-  for field in fields {
-    value = usual.get(field.name) else continue
-    matching = left.filter(input => input[field.name] == value)
-    if not matching.is_empty() { left = matching }
-  }
-
-  for field in fields {
-    some(:number(wanted)) = usual.get(field.name) else continue
-    nearest =
-      left.map(input => number_of(input[field.name])).sorted_by(n => ((n - wanted).abs(), n))[0]
-    left.retain(input => input[field.name] == :number(nearest))
-  }
-
-  left[0]
-}
-
-fn number_of(value: Value) -> Int {
-  :number(n) = value else panic("a field has one kind of value")
-  n
-}
+import tabletrace { Field, Input, Network, Region, Table, Test, between, one_of }
+import ./generators { pick, some_tests, some_usual, some_versions }
+import ./model { all_inputs, fields_of_both, model_example, values_of }
 
 fn has_all(input: Input, usual: Input) -> Bool { usual.all((name, value) => input[name] == value) }
-
-// These are for any number of the fields, in any order.
-fn some_usual(edit rng: Rng, fields: [Field]) -> Input {
-  chosen = rng.sample(fields, rng.below(fields.size + 1))
-  Map.of(chosen, field => (field.name, pick(edit rng, values_of(field))))
-}
 
 fn expect_examples(edit rng: Rng, fields: [Field], regions: [Region]) {
   inputs = all_inputs(fields)

@@ -1,15 +1,9 @@
-// Compares the package, as its users see it, with a model that follows each input by itself. The
-// model is written from SPEC.md, works on names, and calls nothing of the package's.
-import random { Rng }
-import tabletrace {
-  Field, Flow, Hop, Input, Journey, Network, Range, Row, Table, Test, Value, Values,
-}
+// What the package should answer, worked out by following each input by itself. The model is
+// written from SPEC.md, README.md and NOTES.md, works on names, and calls nothing of the package's.
+import tabletrace { Difference, Field, Hop, Input, Journey, Table, Test, Value, Values }
 
-const field_names: List<Text> = ["w", "x", "y", "z", "X"]
-pub const choice_names: List<Text> = ["red", "green", "blue", "Red", ""]
-pub const table_names: List<Text> = ["a", "b", "c", "d"]
-pub const ending_names: List<Text> = ["kept", "dropped", "a"]  // An ending may have a table's name.
-const most_inputs = 96
+// A network as it's declared, and the table where its inputs start.
+pub data Sample { fields: List<Field>, tables: List<Table>, start: Text }
 
 fn passes(test: Test, input: Input) -> Bool {
   is_listed = match (test.values, input.get(test.field)) {
@@ -76,190 +70,90 @@ pub fn all_inputs(fields: [Field]) -> List<Input> {
   inputs
 }
 
-pub fn pick<T: Copy>(edit rng: Rng, items: [T]) -> T { items[rng.below(items.size)] }
-
-// Short ranges near a number, which may overlap, leave gaps or be out of order.
-pub fn some_ranges(edit rng: Rng, near: Int) -> Values {
-  :numbers(List.filled_by(1 + rng.below(2), _ => {
-    low = near.saturating_add(rng.between(-2, 2))
-    Range { low, high: low.saturating_add(rng.below(3)) }
-  }))
-}
-
-// There are from none to five, and some have the least or the greatest Int.
-fn some_fields(edit rng: Rng) -> List<Field> {
-  var fields = rng.sample(field_names, pick(edit rng, [0, 1, 2, 2, 3, 3, 4, 4, 5, 5])).map(name => {
-    values: Values = if rng.chance(0.4) {
-      :names(rng.sample(choice_names, 1 + rng.below(4)))
-    } else {
-      near = pick(edit rng, [0, 0, 1000, Int.min_value(), Int.max_value()])
-      some_ranges(edit rng, near)
-    }
-
-    Field { name, values }
-  })
-
-  while all_inputs(fields).size > most_inputs { _ = fields.pop() }
-  fields
-}
-
-pub fn some_tests(edit rng: Rng, fields: [Field]) -> List<Test> {
-  if fields.is_empty() { return [] }
-  List.filled_by(rng.below(4), _ => {
-    field = pick(edit rng, fields)
-    values: Values = match (field.values, pick(edit rng, values_of(field))) {
-      (:names(names), _) => :names(List.filled_by(rng.below(4), _ => pick(edit rng, names)))
-      (_, :number(near)) => some_ranges(edit rng, near)
-      else => panic("a field has one kind of value")
-    }
-
-    Test { field: field.name, values, is_negated: rng.chance(0.4) }
-  })
-}
-
-// Most rows forward, so that many inputs come back to a table.
-pub fn some_row(edit rng: Rng, fields: [Field], names: [Text]) -> Row {
-  Row {
-    when: some_tests(edit rng, fields),
-    set: rng.sample(fields, min(rng.below(3), fields.size))
-      .map(field => (field.name, pick(edit rng, values_of(field)))),
-    then: if rng.chance(0.8) {
-      :forward(pick(edit rng, names))
-    } else {
-      :finish(pick(edit rng, ending_names))
-    },
-  }
-}
-
-fn some_tables(edit rng: Rng, fields: [Field]) -> List<Table> {
-  names = rng.sample(table_names, 1 + rng.below(table_names.size))
-  names.map(name => Table {
-    name,
-    rows: List.filled_by(rng.below(7), _ => some_row(edit rng, fields, names)),
-  })
-}
-
-pub data Sample { fields: List<Field>, tables: List<Table>, start: Text }
-
-pub fn some_sample(edit rng: Rng) -> Sample {
-  fields = some_fields(edit rng)
-  tables = some_tables(edit rng, fields)
-  Sample { fields, tables, start: pick(edit rng, tables).name }
-}
-
 // Flows come in the order of their rows, and matching nothing comes after every row. A loop's path
 // stops short of the table, so it comes before the paths that go in.
 pub fn place_in_order(path: [Hop]) -> List<Int> {
   path.map(hop => if hop.row is some(row) { Int(row) } else { Int.max_value() })
 }
 
-// Expects the flows to have each wanted input once, with its journey, and to have no other input.
-fn expect_flows(
-  flows: [Flow],
-  journeys: [(Input, Journey)],
-  is_wanted: fn(Input, Journey) -> Bool,
-) {
-  var members = flows.map(_ => List<Input>())
-  descriptions = flows.map(flow => (flow.inputs.within(), flow.inputs.exceptions()))
-  for (input, journey) in journeys {
-    expect flows.count(flow => flow.inputs.has(input)) == Int(is_wanted(input, journey))
-    for at, flow in flows {
-      expect flow.inputs.has(input) == is_in(descriptions[at].0, descriptions[at].1, input)
-      if not flow.inputs.has(input) { continue }
-      members[at].push(input)
-      var last_fields = copy input
-      for field, value in flow.rewrites { last_fields[field] = value }
-      expect Journey { path: flow.path, outcome: flow.outcome, fields: last_fields } == journey
+fn allows(fields: [Field], input: Input) -> Bool {
+  fields.all(field => values_of(field).has(input[field.name]))
+}
+
+// A version has no journey for an input that it doesn't allow.
+pub fn journey_in(version: Sample, input: Input) -> Journey? {
+  if allows(version.fields, input) {
+    model_journey(version.tables, version.start, input)
+  } else {
+    none
+  }
+}
+
+fn ending_of(journey: Journey) -> Text {
+  match journey.outcome {
+    :finished(ending) => "finished {ending}"
+    :looped(_) => "looped"
+    :unmatched => "unmatched"
+  }
+}
+
+pub fn model_kinds(was: Journey?, now: Journey?, ignored: [Text]) -> List<Difference> {
+  before = was else return if now is none { [] } else { [:added] }
+  after = now else return [:removed]
+  var kinds = List<Difference>()
+  if ending_of(before) != ending_of(after) { kinds.push(:outcome) }
+  if before.path.map(hop => hop.table) != after.path.map(hop => hop.table) { kinds.push(:route) }
+  if before.outcome is :finished(_)
+      and after.outcome is :finished(_)
+      and before.fields.any(
+        (name, value) => after.fields[name] != value and not ignored.has(name)
+      ) {
+    kinds.push(:fields)
+  }
+
+  kinds
+}
+
+pub fn model_bypasses(taken: Journey?, table: Str, excused: [Text]) -> Bool {
+  journey = taken else return false
+  journey.path.all(hop => hop.table != table)
+    and excused.all(ending => journey.outcome != :finished(ending))
+}
+
+// The values of both versions, in the order that README.md gives for the least example.
+pub fn fields_of_both(older: Sample, newer: Sample) -> List<Field> {
+  older.fields.map(field => {
+    other = newer.fields.first_where(other => other.name == field.name) else panic("both have it")
+    values: Values = match (field.values, other.values) {
+      (:names(names), :names(more)) => :names(names + more.filter(name => not names.has(name)))
+      (:numbers(ranges), :numbers(more)) => :numbers(ranges + more)
+      else => panic("a field keeps its kind")
     }
-  }
 
-  for at, flow in flows {
-    expect members[at].first() == flow.inputs.example()
-    expect flows.count(other => other.path == flow.path) == 1
-  }
-
-  expect flows.map(flow => place_in_order(flow.path)).is_sorted()
-}
-
-fn expect_agreement(seed: Int) {
-  var rng = random.new(seed)
-  Sample { fields, tables, start } = some_sample(edit rng)
-  within = if rng.chance(0.3) { some_tests(edit rng, fields) } else { [] }
-  exceptions =
-    List.filled_by(rng.below(3), _ => some_tests(edit rng, fields)).filter(tests => tests.size > 1)
-  network = Network(fields, tables)
-  journeys = all_inputs(fields).map(input => (input, model_journey(tables, start, input)))
-  for (input, journey) in journeys { expect network.run(start, input) == journey }
-
-  report = network.trace(start, within, exceptions)
-  started = journeys.filter(((input, _)) => is_in(within, exceptions, input))
-  expect_flows(report.flows, journeys, (input, _) => is_in(within, exceptions, input))
-  expect_flows(report.loops(), started, (_, journey) => journey.outcome is :looped(_))
-  expect_flows(report.unmatched(), started, (_, journey) => journey.outcome is :unmatched)
-  for ending in report.endings() {
-    expect_flows(
-      report.reaching(ending),
-      started,
-      (_, journey) => journey.outcome == :finished(ending),
-    )
-  }
-
-  table = pick(edit rng, tables).name
-  required = some_tests(edit rng, fields)
-  excused = report.endings().filter(_ => rng.chance(0.5))
-  expect_flows(report.bypassing(table, required, excused), started, (input, journey) => {
-    passes_all(required, input)
-      and journey.path.all(hop => hop.table != table)
-      and excused.all(ending => journey.outcome != :finished(ending))
-  })
-
-  for flow in report.flows {
-    again = network.trace(start, flow.inputs.within(), flow.inputs.exceptions())
-    expect again.flows.map(same => same.path) == [flow.path]
-  }
-}
-
-test "reports agree with the model" (seed: Int) { expect_agreement(seed) }
-
-test "reports agree with the model on 2,000 fixed networks" {
-  set_time_limit(120s)
-  for seed in 0..2000 { expect_agreement(seed) }
-}
-
-fn comes_back(flow: Flow) -> Bool {
-  Set.of(flow.path.map(hop => hop.table)).size < flow.path.size
-}
-
-fn fixed_samples() -> List<Sample> {
-  List.filled_by(2000, seed => {
-    var rng = random.new(seed)
-    some_sample(edit rng)
+    Field { name: field.name, values }
   })
 }
 
-test "those networks vary in their fields, and in where they start" {
-  samples = fixed_samples()
-  for size in 0..=5 {
-    expect samples.count(sample => sample.fields.size == size) > 20
+// Sifts a list of a region's inputs, which are in order, with the least first.
+pub fn model_example(fields: [Field], members: [Input], usual: Input) -> Input {
+  var left = copy members
+  for field in fields {
+    value = usual.get(field.name) else continue
+    matching = left.filter(input => input[field.name] == value)
+    if not matching.is_empty() { left = matching }
   }
 
-  for at in 0..4 {
-    expect samples.count(sample => sample.tables.get(at)?.name == sample.start) > 20
+  for field in fields {
+    some(:number(wanted)) = usual.get(field.name) else continue
+    nearest =
+      left.map(input => number_of(input[field.name])).sorted_by(n => ((n - wanted).abs(), n))[0]
+    left.retain(input => input[field.name] == :number(nearest))
   }
 
-  fields = samples.flat_map(sample => sample.fields)
-  expect fields.count(field => values_of(field).size == 1) > 100
-  for end in [Int.min_value(), Int.max_value()] {
-    expect fields.count(field => values_of(field).has(:number(end))) > 100
-  }
+  left[0]
 }
 
-test "those networks have every outcome, and inputs that come back to a table and still finish" {
-  flows = fixed_samples()
-    .flat_map(sample => Network(sample.fields, sample.tables).trace(sample.start).flows)
-
-  expect flows.count(flow => flow.outcome is :looped(_)) > 100
-  expect flows.count(flow => flow.outcome is :unmatched) > 100
-  expect flows.count(flow => flow.outcome is :finished(_) and comes_back(flow)) > 20
-  expect flows.count(flow => not flow.inputs.exceptions().is_empty()) > 100
+fn number_of(value: Value) -> Int {
+  :number(n) = value else panic("a field has one kind of value")
+  n
 }
