@@ -1,6 +1,7 @@
 // Compares the comparisons of random edits with the model, which runs each input in both versions.
 import random
 import tabletrace { Change, Comparison, Course, Difference, Input, Journey, Network }
+import ./answers { journey_of, owners_of }
 import ./generators { ending_names, pick, some_tests, some_versions }
 import ./model {
   all_inputs, fields_of_both, is_in, journey_in, model_bypasses, model_kinds, passes_all,
@@ -9,13 +10,6 @@ import ./model {
 
 // A version has no journey for an input that it doesn't allow.
 data Fate { input: Input, before: Journey?, after: Journey?, kinds: List<Difference> }
-
-fn journey_of(taken: Course?, input: Input) -> Journey? {
-  course = try taken
-  var fields = copy input
-  for field, value in course.rewrites { fields[field] = value }
-  Journey { path: course.path, outcome: course.outcome, fields }
-}
 
 // No two changes have the same place, since there's one for each pair of paths and set of kinds.
 fn place_of(change: Change) -> (Bool, List<Int>, Bool, List<Int>, Bool) {
@@ -30,28 +24,16 @@ fn place_of(change: Change) -> (Bool, List<Int>, Bool, List<Int>, Bool) {
 
 // Expects the changes to have each wanted input once, with its fate, and to have no other input.
 fn expect_changes(changes: [Change], fates: [Fate], is_wanted: fn(Fate) -> Bool) {
-  var members = changes.map(_ => List<Input>())
-  descriptions = changes.map(change => (change.inputs.within(), change.inputs.exceptions()))
-  for fate in fates {
-    var count = 0
-    for at, change in changes {
-      is_member = change.inputs.has(fate.input)
-      expect is_member == is_in(descriptions[at].0, descriptions[at].1, fate.input)
-      if not is_member { continue }
-      count += 1
-      members[at].push(fate.input)
-      expect change.kinds == fate.kinds
-      expect journey_of(change.before, fate.input) == fate.before
-      expect journey_of(change.after, fate.input) == fate.after
-    }
-
-    expect count == Int(is_wanted(fate))
+  owners = owners_of(fates.map(fate => fate.input), changes.map(change => change.inputs))
+  for at, fate in fates {
+    expect (owners[at] is not none) == is_wanted(fate)
+    change = changes[owners[at] else continue]
+    expect change.kinds == fate.kinds
+    expect journey_of(change.before, fate.input) == fate.before
+    expect journey_of(change.after, fate.input) == fate.after
   }
 
-  for at, change in changes {
-    expect members[at].first() == change.inputs.example()
-    expect at == 0 or place_of(changes[at - 1]) < place_of(change)
-  }
+  for at in 1..changes.size { expect place_of(changes[at - 1]) < place_of(changes[at]) }
 }
 
 fn expect_retraced(network: Network, start: Str, change: Change, taken: Course?) {

@@ -1,6 +1,7 @@
 // Compares the runs and reports of random networks with the model.
 import random
-import tabletrace { Flow, Input, Journey, Network }
+import tabletrace { Course, Flow, Input, Journey, Network }
+import ./answers { journey_of, owners_of }
 import ./generators { pick, some_sample, some_tests }
 import ./model {
   Sample, all_inputs, is_in, model_bypasses, model_journey, passes_all, place_in_order, values_of,
@@ -12,25 +13,14 @@ fn expect_flows(
   journeys: [(Input, Journey)],
   is_wanted: fn(Input, Journey) -> Bool,
 ) {
-  var members = flows.map(_ => List<Input>())
-  descriptions = flows.map(flow => (flow.inputs.within(), flow.inputs.exceptions()))
-  for (input, journey) in journeys {
-    expect flows.count(flow => flow.inputs.has(input)) == Int(is_wanted(input, journey))
-    for at, flow in flows {
-      expect flow.inputs.has(input) == is_in(descriptions[at].0, descriptions[at].1, input)
-      if not flow.inputs.has(input) { continue }
-      members[at].push(input)
-      var last_fields = copy input
-      for field, value in flow.rewrites { last_fields[field] = value }
-      expect Journey { path: flow.path, outcome: flow.outcome, fields: last_fields } == journey
-    }
+  owners = owners_of(journeys.map(((input, _)) => input), flows.map(flow => flow.inputs))
+  for at, (input, journey) in journeys {
+    expect (owners[at] is not none) == is_wanted(input, journey)
+    Flow { path, outcome, rewrites, .. } = flows[owners[at] else continue]
+    expect journey_of(Course { path, outcome, rewrites }, input) == journey
   }
 
-  for at, flow in flows {
-    expect members[at].first() == flow.inputs.example()
-    expect flows.count(other => other.path == flow.path) == 1
-  }
-
+  expect Set.of(flows.map(flow => flow.path)).size == flows.size
   expect flows.map(flow => place_in_order(flow.path)).is_sorted()
 }
 
