@@ -3,17 +3,16 @@
 import tabletrace {
   Action, Field, Network, Problem, Row, Table, Test, Value, among, at_most, between,
 }
+import ./shapes { one_table }
+import ./timing { Stopwatch }
 
-fn measure(shape: Str, is_right: fn() -> Bool fails Problem) -> Bool {
-  start = Clock.monotonic()
-  was_right = is_right()
-  time = Clock.monotonic() - start
-  Console.print("{shape}: {if was_right { "right" } else { "WRONG" }} in {time.ms()} ms")
-  was_right and time < 10s
-}
+fn measure(shape: Str, is_right: fn() -> Bool fails Problem) {
+  watch = Stopwatch.start(shape, 10s)
+  if not is_right() {
+    fail watch.wrong("the flows or changes aren't the expected ones")
+  }
 
-fn one_table(fields: [Field], take rows: List<Row>) -> Network {
-  Network(fields, [Table { name: "t", rows }])
+  watch.stop("right")
 }
 
 fn with_last_ending(rows: [Row], ending: Str) -> List<Row> {
@@ -31,7 +30,7 @@ fn changes_only(
   example: [Int],
 ) -> Bool {
   [change] =
-    one_table(fields, before).compare(one_table(fields, after), "t").changes else return false
+    one_table(fields, before).compare(one_table(fields, after), "only").changes else return false
   (found, left_out) = (change.inputs.within(), change.inputs.exceptions())
   least = change.inputs.example()
   change.kinds == [:outcome]
@@ -52,7 +51,7 @@ fn is_subset(
     + [Row { when: other_within, then: :finish("inside") }]
 
   one_table(fields, rows)
-    .trace("t", within, exceptions).flows
+    .trace("only", within, exceptions).flows
     .all(flow => flow.outcome == :finished("inside"))
 }
 
@@ -131,17 +130,10 @@ fn passes_repeated_blocks(take repeated: List<Row>) -> Bool {
   found == dropped + sent + ["[t] unmatched"]
 }
 
-fn main() -> u8 {
-  results = [
-    measure("an edit of the last of 1,000 size classes", finds_held_class),
-    measure("an edit of the last of 2,000 routes, after 2,000 blocks", finds_dropped_route),
-    measure("a new row before 2,000 blocks and 2,000 routes", finds_new_first_row),
-    measure("a second table with the same 2,000 blocks", () => passes_repeated_blocks(blocks())),
-    measure(
-      "a second table with them in reverse",
-      () => passes_repeated_blocks(blocks().reversed()),
-    ),
-  ]
-
-  if results.has(false) { 1 } else { 0 }
+fn main() {
+  measure("an edit of the last of 1,000 size classes", finds_held_class)
+  measure("an edit of the last of 2,000 routes, after 2,000 blocks", finds_dropped_route)
+  measure("a new row before 2,000 blocks and 2,000 routes", finds_new_first_row)
+  measure("a second table with the same 2,000 blocks", () => passes_repeated_blocks(blocks()))
+  measure("a second table with them in reverse", () => passes_repeated_blocks(blocks().reversed()))
 }

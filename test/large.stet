@@ -2,12 +2,8 @@
 // values. It checks every example by running it.
 import random { Rng }
 import tabletrace { Action, Change, Field, Hop, Network, Row, Table, Test, Value, among, between }
-
-data Mismatch { shape: Text, flow: Text }
-
-fn numbered_fields(count: Size, high: Int) -> List<Field> {
-  List.filled_by(count, i => Field.number("f{i}", 0, high))
-}
+import ./shapes { numbered_fields, one_table }
+import ./timing { Stopwatch }
 
 // Each table forwards to the next, and the last one finishes.
 fn onward(table: Int, table_count: Int) -> Action {
@@ -27,7 +23,7 @@ fn router(row_count: Size) -> Network {
     Row { when: [some_prefix(edit rng, "f0", 16, 28)], then: :finish("port {i % 48}") }
   })
 
-  Network(numbered_fields(1, (1 << 32) - 1), [Table { name: "t0", rows }])
+  one_table(numbered_fields(1, (1 << 32) - 1), rows)
 }
 
 // Tables that test a source, a destination and a port. Half of the rows drop what they match.
@@ -71,7 +67,7 @@ fn grid(side: Size) -> Network {
     Row { when: [among("f0", [i / side]), among("f1", [i % side])], then: :finish("done") }
   })
 
-  Network(numbered_fields(2, side - 1), [Table { name: "t0", rows }])
+  one_table(numbered_fields(2, side - 1), rows)
 }
 
 fn chain(table_count: Size) -> Network {
@@ -86,7 +82,7 @@ fn chain(table_count: Size) -> Network {
 // One table that counts up in binary, and loops only after it has been through every value.
 fn counter(bits: Size) -> Network {
   rows = List.filled_by(bits + 1, bit => {
-    var row = Row { set: List.filled_by(bit, i => ("f{i}", :number(0))), then: :forward("t0") }
+    var row = Row { set: List.filled_by(bit, i => ("f{i}", :number(0))), then: :forward("only") }
     if bit < bits {
       row.when.push(among("f{bit}", [0]))
       row.set.push(("f{bit}", :number(1)))
@@ -95,36 +91,34 @@ fn counter(bits: Size) -> Network {
     row
   })
 
-  Network(numbered_fields(bits, 1), [Table { name: "t0", rows }])
+  one_table(numbered_fields(bits, 1), rows)
 }
 
+// Traces from the network's first table.
 fn measure(shape: Str, network: Network, within: [Test] = []) {
-  start = Clock.monotonic()
-  report = network.trace("t0", within)
-  Console.print("{shape}: {report.flows.size} flows in {(Clock.monotonic() - start).ms()} ms")
+  start = network.declared_tables[0].name
+  watch = Stopwatch.start(shape)
+  report = network.trace(start, within)
+  watch.stop("{report.flows.size} flows")
   for flow in report.flows {
-    journey = network.run("t0", flow.inputs.example())
-    if journey.path != flow.path or journey.outcome != flow.outcome {
-      fail Mismatch { shape, flow: "{flow}" }
-    }
+    journey = network.run(start, flow.inputs.example())
+    if journey.path != flow.path or journey.outcome != flow.outcome { fail watch.wrong("{flow}") }
   }
 }
 
 // Gives the second firewall a new first row, which drops one port.
 fn measure_dropped_port() {
-  shape = "a new row in 3 firewalls of 2,000 rows"
   older = firewalls(3, 2000)
   var tables = copy older.declared_tables
   tables[1].rows.insert(0, Row { when: [among("f2", [7])], then: :finish("dropped") })
   newer = Network(numbered_fields(3, (1 << 32) - 1), tables)
 
-  start = Clock.monotonic()
+  watch = Stopwatch.start("a new row in 3 firewalls of 2,000 rows", 60s)
   changes = older.compare(newer, "t0").changes
-  time = Clock.monotonic() - start
-  Console.print("{shape}: {changes.size} changes in {time.ms()} ms")
-  if changes.is_empty() or time > 60s { fail Mismatch { shape, flow: "none in a minute" } }
+  watch.stop("{changes.size} changes")
+  if changes.is_empty() { fail watch.wrong("no changes") }
   for change in changes {
-    if not is_dropped_port(change, older, newer) { fail Mismatch { shape, flow: "{change}" } }
+    if not is_dropped_port(change, older, newer) { fail watch.wrong("{change}") }
   }
 }
 
@@ -140,18 +134,16 @@ fn is_dropped_port(change: Change, older: Network, newer: Network) -> Bool {
 }
 
 fn measure_usual_port(port_number: Int) {
-  shape = "a usual port of {port_number} in 3 firewalls of 2,000 rows"
   network = firewalls(3, 2000)
   flows = network.trace("t0").flows
   usual: Map<Text, Value> = Map.of_pairs([("f2", Value.number(port_number))])
 
-  start = Clock.monotonic()
+  watch = Stopwatch.start("a usual port of {port_number} in 3 firewalls of 2,000 rows", 60s)
   examples = flows.map(flow => flow.inputs.example_near(usual))
-  time = Clock.monotonic() - start
-  Console.print("{shape}: {examples.size} examples in {time.ms()} ms")
-  if examples.size != 44_563 or time > 60s { fail Mismatch { shape, flow: "not all in a minute" } }
+  watch.stop("{examples.size} examples")
+  if examples.size != 44_563 { fail watch.wrong("{examples.size} examples") }
   for at, flow in flows {
-    if network.run("t0", examples[at]).path != flow.path { fail Mismatch { shape, flow: "{flow}" } }
+    if network.run("t0", examples[at]).path != flow.path { fail watch.wrong("{flow}") }
   }
 }
 

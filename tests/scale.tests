@@ -4,14 +4,7 @@
 import random { Rng }
 import tabletrace { Field, Network, Row, Table, Test, Value, among, at_most, between, one_of }
 import tasks { Limits }
-
-fn numbered_fields(count: Size, high: Int) -> List<Field> {
-  List.filled_by(count, i => Field.number("f{i}", 0, high))
-}
-
-fn one_table(fields: [Field], take rows: List<Row>) -> Network {
-  Network(fields, [Table { name: "only", rows }])
-}
+import /test/shapes { numbered_fields, one_table }
 
 test "a row that takes every input is traced on 100,000 fields" {
   network = one_table(numbered_fields(100_000, 1), [Row { then: :finish("done") }])
