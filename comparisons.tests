@@ -156,48 +156,53 @@ test "an added input may be a new bypass, and a removed one never is" {
     == summaries(comparison.of_kind(:added))
 }
 
-test "a required table need only be in the old version, and an excused ending in either" {
-  comparison = compared_with(without_customs())
-  expect summaries(comparison.newly_bypassing("customs")) == summaries(comparison.changes)
-  expect comparison.newly_bypassing("stamp") fails :unknown_table("stamp")
-  expect comparison.newly_bypassing("customs", excused: ["lost"]) fails :unknown_ending("lost")
-  expect compared_with(with_stamp()).newly_bypassing("stamp") fails :new_table("stamp")
-
+test "an excused ending need only be in one version" {
   losing = compared_with(with_first_row(Row { ..posting(100), then: :finish("lost") }))
   expect losing.newly_bypassing("customs", excused: ["lost"]).is_empty()
   expect summaries(losing.newly_bypassing("customs", excused: ["posted"]))
     == ["grams is 1..=100: outcome"]
 }
 
-test "the edit that brings in a required table gets no all-clear" {
-  world = one_of("zone", ["world"])
-  bypasses = with_screening().trace("intake").bypassing("screening", within: [world])
-  expect bypasses.map(flow => "{flow.inputs}") == ["grams is 1..=100 and zone is world"]
-
-  comparison = compared_with(with_screening())
-  expect comparison.newly_bypassing("customs", within: [world]).is_empty()
-  expect comparison.newly_bypassing("screening", within: [world]) fails :new_table("screening")
-  expect comparison.newly_bypassing("Screening", within: [world]) fails :unknown_table("Screening")
-  expect "{Problem.new_table("screening")}"
-    == "the old version lacks the table screening, so trace the new version for its bypasses"
-}
-
-test "a new table is refused whatever else is asked, and even if nothing has changed" {
-  unused = Table { name: "screening", rows: [] }
-  newer = each(with_screening(), Post { ..post(), others: post().others + [unused] }.network())
-  within: List<Test> = each([], [at_least("grams", 200_000)], [one_of("zone", ["mars"])])
-  excused: List<Text> = each([], ["posted"], ["lost"])
-  expect compared_with(newer).newly_bypassing("screening", within, excused) fails :new_table(
-    "screening"
-  )
+test "a required table or an excused ending that neither version has is refused" {
+  comparison = compared_with(each(without_customs(), with_screening()))
+  within: List<Test> = each([], [one_of("zone", ["world"])])
+  expect comparison.newly_bypassing("stamp", within) fails :unknown_table("stamp")
+  expect comparison.newly_bypassing("Screening", within) fails :unknown_table("Screening")
+  expect comparison.newly_bypassing("customs", within, ["lost"]) fails :unknown_ending("lost")
 }
 
 test "a required table that's taken out is newly bypassed by all that went through it" {
   comparison = compared_with(without_customs())
-  bypasses = comparison.newly_bypassing("customs", within: [one_of("zone", ["world"])])
+  within: List<Test> = each([], [one_of("zone", ["world"])])
+  bypasses = comparison.newly_bypassing("customs", within)
+  expect summaries(bypasses) == summaries(comparison.changes)
   expect bypasses.map(change => "{change.inputs}") == [
     "grams is 101..=2000 and zone is world",
     "grams is 2001 and zone is world",
     "grams is 2002..=30000 and zone is world",
   ]
+}
+
+fn refusal(comparison: Comparison, table: Str, within: [Test], excused: [Text]) -> Problem? {
+  _ = comparison.newly_bypassing(table, within, excused) catch problem { return problem }
+  none
+}
+
+test "a new table is refused whatever else is asked, and even if nothing has changed" {
+  unused = Post { ..post(), others: post().others + [Table { name: "unused", rows: [] }] }
+  (newer, table) =
+    each((with_screening(), "screening"), (with_stamp(), "stamp"), (unused.network(), "unused"))
+  within: List<Test> =
+    each([], [one_of("zone", ["world"])], [at_least("grams", 200_000)], [one_of("zone", ["mars"])])
+  excused: List<Text> = each([], ["posted"], ["lost"])
+  expect refusal(compared_with(newer), table, within, excused) == :new_table(table)
+  expect "{Problem.new_table(table)}"
+    == "the old version lacks the table {table}, so trace the new version for its bypasses"
+}
+
+test "a trace finds what misses a new table, whose detour bypasses no old one" {
+  world = one_of("zone", ["world"])
+  bypasses = with_screening().trace("intake").bypassing("screening", within: [world])
+  expect bypasses.map(flow => "{flow.inputs}") == ["grams is 1..=100 and zone is world"]
+  expect compared_with(with_screening()).newly_bypassing("customs", within: [world]).is_empty()
 }
