@@ -22,7 +22,7 @@ None.
 
 ## Other rules
 - Names are compared exactly, and a table and an ending may share one.
-- A test may name numbers outside its field, which no input has.
+- A test may name numbers outside its field, though no input has them.
 - A row may set a field to the same value twice, but is refused if it sets two different values, even
   if no input can reach it.
 - Entering a table counts as visiting it, even if no row matches there.
@@ -40,7 +40,3 @@ None.
   version allows that whole input, it's in no change.
 - If a version that allows a change's inputs lacks some of a field's values, the change's `within` lists
   the values that pass, and never those that don't, since that version couldn't name them all.
-- An empty starting set isn't an error, and gives a report with no flows.
-- Printed text doesn't quote names, so a choice named "not eu" reads like a negated test. `within` and
-  `exceptions` are exact.
-- A name that isn't one of a field's choices is refused, and so is a name to ignore that isn't a field.
