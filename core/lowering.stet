@@ -5,8 +5,8 @@ import ./patterns { Bounds, Pattern, all_fit, any_matches }
 import ./search { Answer, Search }
 import ./spans
 
-// Another order is often no better, so until it has found an input it only gets this part of a
-// turn. That limits what's wasted on a network that no order helps, to 10 to 30% on random ones.
+// Another order is often no better, so until it has found an input it only gets a quarter of a
+// turn. A random network that no order helps then takes 10 to 30% longer than with no turns at all.
 const trial_divisor = 4
 
 // Finds any input, and then lowers each of its fields in their declared order.

@@ -54,6 +54,8 @@ pub fn split(take region: Region, patterns: [Pattern?], edit hiders: Hiders) -> 
     }
 
     pattern = candidate else continue
+
+    // Most rows miss the bounds, which is quicker to see than to look up or remember.
     if rest.region.bounds.misses(pattern) or hiders.is_hidden(pattern, edit rest) { continue }
     inputs = rest.region.search_within(pattern) else {
       hiders.note(pattern, rest.region)
