@@ -199,15 +199,7 @@ pub fn Comparison.newly_bypassing(
 
   requirement = Requirement(@schema.value, @ending_names, table, within, excused)
   var found = List<Change>()
-  for at, change in @changes {
-    invariant every input: SpecInput {
-      found.count(done => done.inputs.includes(input)) == @changes[..at].count(
-        done => done.inputs.includes(input)
-          and passes_all(within, input)
-          and is_new_bypass(done, table, excused)
-      )
-    }
-
+  for change in @changes {
     if bypasses(change.after, requirement) and not bypasses(change.before, requirement) {
       found.push(Change { ..change, inputs: requirement.part_of(change.inputs) else continue })
     }

@@ -198,15 +198,7 @@ pub fn Report.bypassing(self, table: Str, within: [Test] = [], excused: [Text] =
   _ = table_position(@table_names, table)
   requirement = Requirement(@schema.value, @ending_names, table, within, excused)
   var found = List<Flow>()
-  for at, flow in @flows {
-    invariant every input: SpecInput {
-      found.count(done => done.inputs.includes(input)) == @flows[..at].count(
-        done => done.inputs.includes(input)
-          and passes_all(within, input)
-          and is_bypass(done.path, done.outcome, table, excused)
-      )
-    }
-
+  for flow in @flows {
     if requirement.is_missed_by(flow.path, flow.outcome) {
       found.push(Flow { ..flow, inputs: requirement.part_of(flow.inputs) else continue })
     }

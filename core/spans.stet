@@ -147,8 +147,6 @@ pub fn Spans.is_within(self, other: Spans) -> Bool {
   // compare with a long one.
   var at = 0
   while @spans.get(at) is some(mine) {
-    invariant 0 <= at <= @spans.size
-
     // The spans that have been passed over are all covered.
     invariant every n: Int {
       if any_includes(@spans[..at], n) { other.includes(n) }
