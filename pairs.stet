@@ -216,7 +216,12 @@ fn Pair.addition(self, flow: flows.Flow) -> Change {
   }
 }
 
-fn Pair.removal(self, take members: regions.Region, before: Course, rewrites: Rewrites) -> Change {
+fn Pair.removal(
+  self,
+  take members: regions.Region,
+  take before: Course,
+  rewrites: Rewrites,
+) -> Change {
   proved require @older.allows(members) and @newer.refuses(members)
   proved require @older.all_take(members, before, rewrites)
   claim @is_whole_change(old members, result) by { removal_is_whole(self, result, rewrites) }
