@@ -17,8 +17,8 @@ None.
 7. An example is one of its region's inputs. It has all of my usual values if any of those does, and
    it's the least of them if I give none.
 8. A run, a trace and a comparison always end, whatever loops my tables have.
-9. My fields, tables, tests, inputs and usual values are never refused if they're valid, even if no
-   input of a region has them.
+9. My fields, tables, tests and inputs are never refused if they're valid. Nor is a usual value that
+   its field can have, even if the region has no input with it.
 
 ## Other rules
 - Names are compared exactly, and a table and an ending may share one.
